@@ -1,0 +1,23 @@
+fn names_in(text: Str) -> List<Text> {
+  var names = List<Text>()
+  each_row(text, ["name"], row => names.push("{row.line}:{row.filled_cell("name")}"))
+  names
+}
+
+test "a file that a spreadsheet saved is read" {
+  expect names_in("\u{feff}Note, Name \r\n\"two\nlines\", Ann \r\n,\r\nx,\"Bo, Jr\"\r\n")
+    == ["2:Ann", "5:Bo, Jr"]
+}
+
+test "a mistake is reported with its line" {
+  expect names_in("") fails Mistake { line: 1, message: "the header has no column \"name\"" }
+  expect names_in("nom\n") fails Mistake { line: 1, message: "the header has no column \"name\"" }
+  expect names_in("name,x\n ,1\n") fails Mistake {
+    line: 2,
+    message: "the column \"name\" is empty",
+  }
+
+  expect names_in("name\na\n\"b\n") fails Mistake { line: 3, message: "a quote isn't closed" }
+  expect names_in("name\na,b\n") fails Mistake { line: 2, .. }
+  expect names_in("name,Name\n") fails Mistake { line: 1, .. }
+}

@@ -1,0 +1,36 @@
+test "case, spaces and hyphens make no difference" {
+  text =
+    each("year round", "Year-Round", " YEAR \t round. ", "year\u{a0}– round", "year\u{2011}round")
+  expect clauses(text) == [" year round "]
+}
+
+test "text from a word processor is spelled like typed text" {
+  expect clauses("ISN’T sea\u{ad}sonal") == clauses("isn't seasonal")
+  expect clauses("CAFE\u{301}") == clauses("café")
+  expect not clauses("café")[0].contains(" cafe ")
+}
+
+test "a clause ends at a semicolon, a line break or the end of a sentence" {
+  end = each("; ", ";", ". ", "... ", "! ", "? ", "\n", "\r\n")
+  expect clauses("boat{end}not seasonal") == [" boat ", " not seasonal "]
+  expect clauses("Runs first. Not seasonal") == [" runs first ", " not seasonal "]
+}
+
+test "other punctuation stays in the clause, as words" {
+  expect clauses("Boat, dock: (not seasonal)") == [" boat , dock : ( not seasonal ) "]
+  expect clauses("snow/ice") == [" snow / ice "]
+}
+
+test "a decimal point or an abbreviation doesn't end a clause" {
+  expect clauses("24.5 ft. boat on Lake St. Clair, e.g. ferry")
+    == [" 24 5 ft boat on lake st clair , e g ferry "]
+}
+
+test "text with no words has no clauses" { expect clauses(each("", " ", " - ", ".;\n")).is_empty() }
+
+test "every word has one space on each side" (text: Text) {
+  for clause in clauses(text) {
+    expect clause.starts_with(" ") and clause.ends_with(" ")
+    expect not clause.is_blank() and not clause.contains("  ")
+  }
+}

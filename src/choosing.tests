@@ -1,0 +1,47 @@
+import ./samples
+
+fn choice_for(description: Str) -> Choice {
+  choose(samples.phrase_list().find_by_clause(description))
+}
+
+fn chosen(description: Str) -> Text {
+  choice = choice_for(description)
+  "{choice.curve.name} by {choice.phrase?.text else "nothing"}"
+}
+
+test "the longest risk phrase chooses the curve, in whichever clause it is" {
+  expect chosen("Fishing boat") == "boat by boat"
+  expect chosen("Winter boat storage") == "snow by winter boat storage"
+  expect chosen("Boat; snow plowing; orchard") == "snow by snow plowing"
+  expect chosen("Homeowners with a boat") == "uniform by homeowners"
+}
+
+test "of two phrases that are as long, the first in the text wins" {
+  expect chosen("orchard and jet ski") == "harvest by orchard"
+  expect chosen("jet ski; orchard") == "boat by jet ski"
+}
+
+test "a negation overrides a longer match in its clause, before it, after it or overlapping it" {
+  expect chosen("Year round winter boat storage") == "uniform by year-round"
+  expect chosen("Winter boat storage, all year") == "uniform by all year"
+  expect chosen("Not seasonal boat rental") == "uniform by not seasonal"
+  expect choice_for("Not seasonal boat rental").reason is :overrides(seasonal)
+    and seasonal.text == "seasonal boat rental"
+}
+
+test "a negation in another clause doesn't override" {
+  expect chosen("Snow plowing. Office is open year-round") == "snow by snow plowing"
+  expect chosen("Not seasonal; boat") == "boat by boat"
+  expect chosen("Year-round homeowners; snow plowing") == "snow by snow plowing"
+}
+
+test "an override makes the whole policy uniform" {
+  expect chosen("Snow plowing; boat, year-round") == "uniform by year-round"
+}
+
+test "a negation alone is a match, and no phrase isn't" {
+  expect chosen("Bakery, open all year") == "uniform by all year"
+  expect choice_for("Bakery, open all year").reason is :only_negation
+  expect chosen(each("Bakery", "")) == "uniform by nothing"
+  expect choice_for(each("Bakery", "")).reason is :no_match
+}

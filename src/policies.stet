@@ -1,0 +1,47 @@
+// Reads a month's written policies.
+import time
+import ./earning { Term, Usd }
+import ./sheet
+
+pub data Policy { id: Text, line: Text, term: Term, premium: Usd, description: Text }
+
+const columns: [Str; 6] = ["policy", "line", "start", "months", "premium", "description"]
+
+pub fn read(text: Str) -> List<Policy> {
+  var policies = List<Policy>(), lines_by_id = Map<Text, Int>(), gross_cents: i128 = 0
+  sheet.each_row(text, columns, row => {
+    policy = read_policy(row)
+    if lines_by_id.get(policy.id) is some(line) {
+      fail row.mistake("the policy \"{policy.id}\" is also on line {line}")
+    }
+
+    // If the premiums fit with their signs left off, then so does every total in the report.
+    gross_cents += i128(policy.premium.units).abs()
+    if gross_cents > Int.max_value() { fail row.mistake("the premiums are too large to add up") }
+
+    lines_by_id[policy.id] = row.line
+    policies.push(policy)
+  })
+
+  policies
+}
+
+fn read_policy(row: sheet.Row) -> Policy {
+  Policy {
+    id: row.filled_cell("policy"),
+    line: row.filled_cell("line"),
+    term: read_term(row),
+    premium: Usd.read(row.cell("premium"))
+      else fail row.mistake("the premium isn't an amount such as 1200.50"),
+    description: row.cell("description"),
+  }
+}
+
+fn read_term(row: sheet.Row) -> Term {
+  start = time.Date.parse(row.cell("start"))
+    else fail row.mistake("the start isn't a date such as 2027-01-31")
+  months = row.cell("months").to_int() else fail row.mistake("months isn't a whole number")
+  if months < 1 { fail row.mistake("the term is shorter than one month") }
+  if start.plus_months(months - 1) is none { fail row.mistake("the term runs past the year 9999") }
+  Term { first: start.year_month(), months }
+}

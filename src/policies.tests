@@ -1,0 +1,50 @@
+import ./sheet { Mistake }
+
+const header = "policy,line,start,months,premium,description\n"
+
+test "a policy is read, and may have no description or a return premium" {
+  term = Term { first: time.YearMonth { year: 2027, month: 3 }, months: 6 }
+  expect read(
+    header + "P-1, Marine ,2027-03-31,6,1200.5,\"Boat, 24 ft\"\nP-2,Auto,2027-03-01,6,-7,"
+  )
+    == [
+      Policy { id: "P-1", line: "Marine", term, premium: 1200.50, description: "Boat, 24 ft" },
+      Policy { id: "P-2", line: "Auto", term, premium: -7, description: "" },
+    ]
+}
+
+test "a bad cell is refused" {
+  (row, message) = each(
+    (",Auto,2027-01-01,12,5,", "the column \"policy\" is empty"),
+    ("A,,2027-01-01,12,5,", "the column \"line\" is empty"),
+    ("A,Auto,2027-02-29,12,5,", "the start isn't a date such as 2027-01-31"),
+    ("A,Auto,1/2/2027,12,5,", "the start isn't a date such as 2027-01-31"),
+    ("A,Auto,2027-01-01,1.5,5,", "months isn't a whole number"),
+    ("A,Auto,2027-01-01,0,5,", "the term is shorter than one month"),
+    ("A,Auto,9999-12-01,2,5,", "the term runs past the year 9999"),
+    ("A,Auto,2027-01-01,9223372036854775807,5,", "the term runs past the year 9999"),
+    ("A,Auto,2027-01-01,12,5.001,", "the premium isn't an amount such as 1200.50"),
+    ("A,Auto,2027-01-01,12,,", "the premium isn't an amount such as 1200.50"),
+  )
+  expect read(header + row) fails Mistake { line: 2, message }
+}
+
+test "the last month of the calendar can be used" {
+  expect read(header + "A,Auto,9999-12-31,1,5,").size == 1
+}
+
+test "a policy can't be counted twice" {
+  expect read(header + "A,Auto,2027-01-01,12,5,\n".repeat(2)) fails Mistake {
+    line: 3,
+    message: "the policy \"A\" is also on line 2",
+  }
+}
+
+test "premiums that a total couldn't hold are refused" {
+  largest = "A,Auto,2027-01-01,12,92233720368547758.07,\n"
+  expect read(header + largest).size == 1
+  expect read(header + largest + "B,Auto,2027-01-01,12,{each("0.01", "-0.01")},") fails Mistake {
+    line: 3,
+    message: "the premiums are too large to add up",
+  }
+}

@@ -1,8 +1,17 @@
 // The example curves and phrases, for the tests of other modules.
+import ./assessing
 import ./curves
 import ./phrases
+import ./policies
 
 pub const curves_csv: Str = embed "../examples/curves.csv"
 pub const phrases_csv: Str = embed "../examples/phrases.csv"
 
 pub fn phrase_list() -> phrases.PhraseList { phrases.read(phrases_csv, curves.read(curves_csv)) }
+
+pub const policies_header = "policy,line,start,months,premium,description\n"
+
+// Assesses rows of a policies file.
+pub fn assessed(rows: Str) -> List<assessing.Assessment> {
+  assessing.assess_all(policies.read(policies_header + rows), phrase_list())
+}

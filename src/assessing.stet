@@ -1,0 +1,60 @@
+// Gives a policy its curve and its earned amounts, and says whether a person should look at it.
+import ./choosing { Choice }
+import ./curves { Curve }
+import ./earning { Usd }
+import ./phrases { PhraseList }
+import ./policies { Policy }
+
+pub type Assessment {
+  pub readonly policy: Policy,
+  pub readonly choice: Choice,
+  pub readonly curve: Curve,       // The one that was used, which may not be the one chosen.
+  pub readonly earned: List<Usd>,  // By policy month.
+}
+  claim @earned.size == @policy.term.months
+  claim @earned.sum(amount => amount.units) == @policy.premium.units
+
+pub fn assess_all(written: [Policy], phrase_list: PhraseList) -> List<Assessment> {
+  claim result.size == written.size and every at, policy in written { result[at].policy == policy }
+
+  written.map(
+    policy => assess(policy, choosing.choose(phrase_list.find_by_clause(policy.description)))
+  )
+}
+
+// Spreads the premium by the chosen curve. If that has no weight in the term, the premium still has
+// to be earned, so it's spread by the uniform curve.
+fn assess(policy: Policy, choice: Choice) -> Assessment {
+  claim result.policy == policy and result.choice == choice
+  claim earning.spread(policy.premium, result.curve, policy.term) == result.earned
+  claim result.curve
+    == if earning.spread(policy.premium, choice.curve, policy.term) is none {
+      curves.uniform()
+    } else {
+      choice.curve
+    }
+
+  if earning.spread(policy.premium, choice.curve, policy.term) is some(earned) {
+    return Assessment { policy, choice, curve: choice.curve, earned }
+  }
+
+  curve = curves.uniform()
+  earned = earning.spread(policy.premium, curve, policy.term)
+    else panic("the uniform curve has weight in every month")
+  Assessment { policy, choice, curve, earned }
+}
+
+pub fn Assessment.is_out_of_season(self) -> Bool { @curve != @choice.curve }
+
+pub fn Assessment.needs_review(self) -> Bool { @choice.reason is :no_match or @is_out_of_season() }
+
+// Returns the policies that a person should look at, in the order they were given.
+pub fn for_review(assessments: [Assessment]) -> List<Assessment> {
+  claim every assessment in assessments {
+    if assessment.choice.reason is :no_match or assessment.curve != assessment.choice.curve {
+      result.has(assessment)
+    }
+  }
+
+  assessments.filter(assessment => assessment.needs_review())
+}

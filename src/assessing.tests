@@ -1,0 +1,27 @@
+import ./samples
+
+fn assessed(start: Str, months: Int, description: Str) -> Assessment {
+  samples.assessed("P-1,Liability,{start},{months},90,{description}")[0]
+}
+
+test "a policy earns by the curve that its description chose" {
+  assessment = assessed("2027-02-15", 3, "Snow plowing")
+  expect assessment.curve.name == "snow"
+  expect assessment.earned.map(amount => amount.text()).join(" ") == "64.29 25.71 0.00"
+  expect for_review([assessment]).is_empty()
+}
+
+test "a policy that's all out of season is uniform, and is listed for review" {
+  assessment = assessed("2027-06-01", 2, "Snow plowing")
+  expect assessment.curve.name == "uniform" and assessment.is_out_of_season()
+  expect assessment.earned.map(amount => amount.text()).join(" ") == "44.97 45.03"
+  expect for_review([assessment]).size == 1
+}
+
+test "a policy that matches nothing is listed for review, and other uniform ones aren't" {
+  descriptions: List<Text> = ["Bakery", "Homeowners", "Boat all year", "Not seasonal", ""]
+  assessments = descriptions.map(description => assessed("2027-01-01", 12, description))
+  expect assessments.all(assessment => assessment.curve.name == "uniform")
+  expect for_review(assessments).map(assessment => assessment.policy.description).join("|")
+    == "Bakery|"
+}

@@ -1,0 +1,85 @@
+// These tests run the real main on a simulated machine.
+import server/scenarios { CommandResult, run_command, start_command, write_file }
+import ./samples
+
+const example_policies: Str = embed "../examples/policies.csv"
+const example_report: Str = embed "../examples/report.txt"
+const lists = "--curves curves.csv --phrases phrases.csv"
+
+// Runs a test's commands on a machine that has the example files.
+fn with_tool(scene: fn()) {
+  scenarios.run(
+    main,
+    autostart: false,
+    files: [
+      ("curves.csv", samples.curves_csv),
+      ("phrases.csv", samples.phrases_csv),
+      ("policies.csv", example_policies),
+    ],
+    scene,
+  )
+}
+
+test "the example's report" with scenarios {
+  with_tool(() => {
+    expect run_command("{lists} policies.csv") == CommandResult { stdout: example_report }
+  })
+}
+
+test "a month with no policies" with scenarios {
+  with_tool(() => {
+    write_file("policies.csv", samples.policies_header)
+    expect run_command("{lists} policies.csv")
+      == CommandResult { stdout: "Policies: none\n\nFor review: none\n" }
+  })
+}
+
+test "a policy that's out of season says so, and its description stays on one line" with scenarios {
+  with_tool(() => {
+    write_file(
+      "policies.csv",
+      samples.policies_header + "A,Auto,2027-06-01,3,9,\"Truck\nSnow removal\"",
+    )
+    expect run_command("{lists} policies.csv").stdout.ends_with("""
+      For review
+      policy  reason                          description
+      A       snow has no weight in the term  Truck Snow removal
+
+      """)
+  })
+}
+
+test "a mistake in any file is named, and nothing is reported" with scenarios {
+  (file, row, message) = each(
+    (
+      "curves.csv",
+      "ski,1,1,1,1,1,1,1,1,1,1,1,1",
+      "line 5: the weights of \"ski\" sum to 12, not 10000",
+    ),
+    ("phrases.csv", "ski lift,risk,ski", "line 12: there's no curve called \"ski\""),
+    ("policies.csv", "Z,Auto,2027-01-01,0,5,", "line 6: the term is shorter than one month"),
+  )
+  with_tool(() => {
+    write_file(file, ((scenarios.read_file(file) else panic("it's an example")).bytes) + row)
+    expect run_command("{lists} policies.csv")
+      == CommandResult { exit_code: 1, stderr: "seasonal: {file}: {message}\n" }
+  })
+}
+
+test "a wrong command line, or a file that can't be read, exits with 2" with scenarios {
+  with_tool(() => {
+    expect run_command("policies.csv").exit_code == 2
+    expect run_command("{lists} may.csv")
+      == CommandResult { exit_code: 2, stderr: "seasonal: may.csv: no such file or folder\n" }
+    write_file("latin1.csv", [0xe9, '\n'])
+    expect run_command("{lists} latin1.csv").exit_code == 2
+  })
+}
+
+test "a reader that goes away ends the tool with 141" with scenarios {
+  with_tool(() => {
+    process = start_command("{lists} policies.csv")
+    process.close_output()
+    expect process.wait_for_exit(1m) == 141
+  })
+}

@@ -29,8 +29,9 @@ test "the example's report" with scenarios {
 test "a month with no policies" with scenarios {
   with_tool(() => {
     write_file("policies.csv", samples.policies_header)
-    expect run_command("{lists} policies.csv")
-      == CommandResult { stdout: "Policies: none\n\nFor review: none\n" }
+    expect run_command("{lists} policies.csv") == CommandResult {
+      stdout: "Policies: none\n\nEarned by line of business: none\n\nFor review: none\n",
+    }
   })
 }
 

@@ -1,6 +1,8 @@
 // Lays the results out as tables.
 import unicode
 import ./assessing { Assessment }
+import ./curves
+import ./totals { Calendar }
 
 type Kind = words | figures
 data Column { heading: Text, kind: Kind = :words }
@@ -10,6 +12,7 @@ data Table { columns: List<Column>, rows: List<List<Text>> }
 pub fn as_text(assessments: [Assessment]) -> Text {
   sections: List<Text> = [
     section("Policies", policies_table(assessments)),
+    section("Earned by line of business", totals_table(assessments)),
     section("For review", review_table(assessments)),
   ]
   sections.join("\n")
@@ -48,6 +51,24 @@ fn policy_row(assessment: Assessment) -> List<Text> {
   policy = assessment.policy
   phrase = assessment.choice.phrase?.text else ""
   [policy.id, policy.line, policy.premium.text(), assessment.curve.name, phrase, reason(assessment)]
+}
+
+fn totals_table(assessments: [Assessment]) -> Table {
+  sums = totals.add_up(assessments)
+  var rows = List<List<Text>>()
+  for line in sums.by_line.keys().sorted() { rows.append(calendar_rows(line, sums.by_line[line])) }
+  rows.append(calendar_rows("All lines", sums.all_lines))
+
+  labels: List<Column> = [words("line"), figures("year")]
+  Table { columns: labels + curves.month_names.map(figures) + [figures("total")], rows }
+}
+
+fn calendar_rows(line: Str, calendar: Calendar) -> List<List<Text>> {
+  calendar.years.keys().sorted().map(year => {
+    amounts = calendar.years[year]
+    labels: List<Text> = [line, "{year}"]
+    labels + amounts.map(amount => amount.text()) + [amounts.sum().text()]
+  })
 }
 
 fn review_table(assessments: [Assessment]) -> Table {

@@ -1,4 +1,4 @@
-// seasonal --curves FILE --phrases FILE POLICIES
+// seasonal --curves FILE --phrases FILE [--csv TABLE] POLICIES
 //
 // Reads the three files and prints the report. The rules are in the other modules, which use no
 // ports.
@@ -16,11 +16,12 @@ import ./sheet
 // month. Its columns are policy, line, start, months, premium and description.
 data Options {
   policies: cli.File,
-  curves: cli.File,   // a CSV file with the columns curve and jan to dec, in basis points
-  phrases: cli.File,  // a CSV file with the columns phrase, kind (risk or negating) and curve
+  curves: cli.File,        // a CSV file with the columns curve and jan to dec, in basis points
+  phrases: cli.File,       // a CSV file with the columns phrase, kind (risk or negating) and curve
+  csv: report.TableName?,  // print just this table, as CSV
 }
 
-Options is cli.Cli { policies as "POLICIES" }
+Options is cli.Cli { policies as "POLICIES", csv as "--csv" }
 
 data BadFile { name: Text, mistake: sheet.Mistake }
 
@@ -33,7 +34,11 @@ fn make_report(options: Options) -> Text {
   curves_by_name = load(options.curves, curves.read)
   phrase_list = load(options.phrases, text => phrases.read(text, curves_by_name))
   assessments = assessing.assess_all(load(options.policies, policies.read), phrase_list)
-  report.as_text(assessments)
+  if options.csv is some(table) {
+    report.as_csv(assessments, table)
+  } else {
+    report.as_text(assessments)
+  }
 }
 
 fn complain(exit_code: u8, message: Str) -> u8 {

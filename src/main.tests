@@ -50,6 +50,50 @@ test "a policy that's out of season says so, and its description stays on one li
   })
 }
 
+// The CSV writer quotes every cell of a row that has a minus sign, to guard against formulas.
+fn quoted(row: Str) -> Text { "\"{row.replace(",", "\",\"")}\"\n" }
+
+test "each table can be printed as CSV" with scenarios {
+  (table, expected) = each(
+    (
+      "policies",
+      "policy,line,premium,curve,phrase,reason\nA,\"Auto, fleet\",55.00,snow,snow removal,longest match\n"
+        + quoted("B,Farm,-5.00,uniform,,no phrase matched"),
+    ),
+    (
+      "schedule",
+      "policy,line,month,earned\nA,\"Auto, fleet\",2027-12,25.00\nA,\"Auto, fleet\",2028-01,30.00\n"
+        + quoted("B,Farm,2027-02,-5.00"),
+    ),
+    (
+      "totals",
+      "line,year,jan,feb,mar,apr,may,jun,jul,aug,sep,oct,nov,dec,total\n"
+        + "\"Auto, fleet\",2027,{"0.00,".repeat(11)}25.00,25.00\n"
+        + "\"Auto, fleet\",2028,30.00,{"0.00,".repeat(11)}30.00\n"
+        + quoted("Farm,2027,0.00,-5.00,{"0.00,".repeat(10)}-5.00"),
+    ),
+    ("review", "policy,reason,description\nB,no phrase matched,Barn\n"),
+  )
+  with_tool(() => {
+    write_file(
+      "policies.csv",
+      samples.policies_header + """
+        A,"Auto, fleet",2027-12-01,2,55,Snow removal
+        B,Farm,2027-02-01,1,-5,Barn
+        """,
+    )
+    expect run_command("{lists} --csv {table} policies.csv") == CommandResult { stdout: expected }
+  })
+}
+
+test "a description can't run as a formula, or control the terminal" with scenarios {
+  with_tool(() => {
+    write_file("policies.csv", samples.policies_header + "A,Auto,2027-01-01,1,5,=1+1\u{1b}[2J")
+    expect run_command("{lists} --csv review policies.csv").stdout.contains("'=1+1")
+    expect run_command("{lists} policies.csv").stdout.ends_with("=1+1\u{fffd}[2J\n")
+  })
+}
+
 test "a mistake in any file is named, and nothing is reported" with scenarios {
   (file, row, message) = each(
     (

@@ -1,8 +1,11 @@
 // Lays the results out as tables.
+import csv
 import unicode
 import ./assessing { Assessment }
 import ./curves
 import ./totals { Calendar }
+
+pub type TableName = policies | schedule | totals | review
 
 type Kind = words | figures
 data Column { heading: Text, kind: Kind = :words }
@@ -12,10 +15,25 @@ data Table { columns: List<Column>, rows: List<List<Text>> }
 pub fn as_text(assessments: [Assessment]) -> Text {
   sections: List<Text> = [
     section("Policies", policies_table(assessments)),
-    section("Earned by line of business", totals_table(assessments)),
+    section("Earned by line of business", totals_table(assessments, with_all_lines: true)),
     section("For review", review_table(assessments)),
   ]
   sections.join("\n")
+}
+
+// Returns one table as CSV. A cell that a spreadsheet would run as a formula gets a ' before it.
+pub fn as_csv(assessments: [Assessment], name: TableName) -> Text {
+  table = match name {
+    :policies => policies_table(assessments)
+    :schedule => schedule_table(assessments)
+    :totals => totals_table(assessments, with_all_lines: false)  // So that a column can be summed.
+    :review => review_table(assessments)
+  }
+
+  var writer = csv.Writer.for_people(',', line_ending: :lf)
+  writer.write_row(table.headings())
+  for row in table.rows { writer.write_row(row) }
+  writer.take_text()
 }
 
 fn section(title: Str, table: Table) -> Text {
@@ -53,11 +71,23 @@ fn policy_row(assessment: Assessment) -> List<Text> {
   [policy.id, policy.line, policy.premium.text(), assessment.curve.name, phrase, reason(assessment)]
 }
 
-fn totals_table(assessments: [Assessment]) -> Table {
+fn schedule_table(assessments: [Assessment]) -> Table {
+  var rows = List<List<Text>>()
+  for assessment in assessments {
+    policy = assessment.policy
+    for at, amount in assessment.earned {
+      rows.push([policy.id, policy.line, "{policy.term.month(at)}", amount.text()])
+    }
+  }
+
+  Table { columns: [words("policy"), words("line"), words("month"), figures("earned")], rows }
+}
+
+fn totals_table(assessments: [Assessment], with_all_lines: Bool) -> Table {
   sums = totals.add_up(assessments)
   var rows = List<List<Text>>()
   for line in sums.by_line.keys().sorted() { rows.append(calendar_rows(line, sums.by_line[line])) }
-  rows.append(calendar_rows("All lines", sums.all_lines))
+  if with_all_lines { rows.append(calendar_rows("All lines", sums.all_lines)) }
 
   labels: List<Column> = [words("line"), figures("year")]
   Table { columns: labels + curves.month_names.map(figures) + [figures("total")], rows }

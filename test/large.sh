@@ -1,0 +1,60 @@
+#!/bin/sh
+# Runs the built program, $PROGRAM, on far more than a small insurer writes in a month.
+set -eu
+
+cat > curves.csv <<END
+curve,jan,feb,mar,apr,may,jun,jul,aug,sep,oct,nov,dec
+boat,0,0,200,600,1400,2000,2200,2000,1100,400,100,0
+END
+
+awk 'BEGIN {
+  print "phrase,kind,curve"
+  for (i = 0; i < 10000; i++) print "class " i " vessel,risk,boat"
+}' > phrases.csv
+
+# A third of the policies match, a third are negated and a third match nothing. Then come one with
+# a description of 3 MB, and one that runs to the end of the calendar.
+awk 'BEGIN {
+  print "policy,line,start,months,premium,description"
+  for (i = 0; i < 90000; i++) {
+    text = i % 3 == 2 ? "Corner bakery" : "Class " i % 10000 " vessel" (i % 3 ? " used year-round" : "")
+    printf "P%d,Line %d,2027-%02d-15,12,1000.01,%s. Inspected and in good order\n", i, i % 7, i % 12 + 1, text
+  }
+  printf "wordy,Line 0,2027-01-01,12,0.01,"
+  for (i = 0; i < 200000; i++) printf "class 1 vessel "
+  print ""
+  print "long,Line 0,2027-01-01,95676,1234567.89,Class 1 vessel"
+}' > policies.csv
+written_cents=$((90000 * 100001 + 1 + 123456789))
+
+run() { "$PROGRAM" --curves curves.csv --phrases phrases.csv "$@" policies.csv > out; }
+
+expect() {
+  [ "$2" = "$3" ] || { echo "$1: expected $3, but got $2"; exit 1; }
+}
+
+last_column_cents() {
+  awk -F, 'NR > 1 { sub(/\./, "", $NF); cents += $NF } END { printf "%.0f", cents }' out
+}
+
+run
+expect "overridden policies" "$(grep -c overrides out)" 30000
+
+run --csv policies
+expect "boat policies" "$(grep -c ,boat, out)" 30002
+
+run --csv review
+expect "policies for review" "$(grep -c 'no phrase matched' out)" 30000
+
+run --csv schedule
+expect "cents in the schedule" "$(last_column_cents)" "$written_cents"
+
+run --csv totals
+expect "cents in the totals" "$(last_column_cents)" "$written_cents"
+
+# A report that couldn't be written mustn't look like a success.
+if [ -w /dev/full ]; then
+  code=0
+  "$PROGRAM" --curves curves.csv --phrases phrases.csv policies.csv > /dev/full 2> err || code=$?
+  expect "exit code on a full disk" "$code" 3
+fi

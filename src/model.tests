@@ -19,13 +19,12 @@ table Word   | text: Str {
   jet_ski    | "jet ski"
   homeowners | "homeowners"
   comma      | ","
-  semicolon  | ";"
 }
 
 type Line = auto | marine
 type Month = Int where 1 <= it <= 12
 type Months = Int where 1 <= it <= 26
-data Written { line: Line, month: Month, months: Months, cents: i32, words: List<Word> }
+data Written { line: Line, month: Month, months: Months, cents: i32, clauses: [List<Word>; 3] }
 
 // The example's phrases that those words can form, with their curves.
 const risks: [(Str, Str); 7] = [
@@ -45,7 +44,9 @@ table year_weights(curve: Str) -> [Int; 12] {
   else      => [834, 833, 833, 834, 833, 833, 834, 833, 833, 834, 833, 833]
 }
 
-fn Written.description(self) -> Text { " {@words.map(word => word.text).join(" ")} " }
+fn Written.description(self) -> Text {
+  @clauses.map(words => " {words.map(word => word.text).join(" ")} ").join(";")
+}
 
 fn Written.weights(self, curve: Str) -> List<Int> {
   List.filled_by(@months, at => year_weights(curve)[(@month - 1 + at) % 12])

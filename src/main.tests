@@ -111,6 +111,25 @@ test "a mistake in any file is named, and nothing is reported" with scenarios {
   })
 }
 
+// Changes one byte of a file, or cuts the file short there.
+test "a damaged file gets a report or a named mistake" (position: u16, new_byte: Ascii?)
+    with scenarios {
+  file = each("curves.csv", "phrases.csv", "policies.csv")
+  with_tool(() => {
+    var contents = scenarios.read_file_bytes(file) else panic("it's an example")
+    at = Int(position) % contents.size
+    if new_byte is some(byte) { contents[at] = byte } else { contents.truncate(at) }
+    write_file(file, contents)
+
+    result = run_command("{lists} policies.csv")
+    if result.exit_code == 0 {
+      expect result.stdout.contains("For review") and result.stderr == ""
+    } else {
+      expect result.exit_code == 1 and result.stdout == "" and result.stderr.contains(".csv: line ")
+    }
+  })
+}
+
 test "a wrong command line, or a file that can't be read, exits with 2" with scenarios {
   with_tool(() => {
     expect run_command("policies.csv").exit_code == 2

@@ -16,3 +16,17 @@
 5. A policy whose text matches no phrase is uniform, and is always listed for review.
 6. The totals count every policy's cents once, under its own line of business and in the right month.
 7. A mistake in an input stops the run and is named. I never get a report that quietly leaves something out.
+
+## Other rules that a user would notice
+- Plurals aren't guessed, so "boat" doesn't match "boats". List both.
+- A phrase doesn't match across punctuation, apart from a hyphen or a full stop that doesn't end a sentence.
+- `!` and `?` end a sentence. So does a full stop, unless a letter or a digit comes right after it, or it follows approx, co, e.g, excl, ft, i.e, inc, incl, ltd, mt, st or U.S.
+- A risk phrase may choose `uniform`, which keeps ordinary risks off the review list. It competes by length like any other, but isn't seasonal, so a negating phrase beside it overrides nothing.
+- A negating phrase with no risk phrase counts as a match, so that policy isn't listed for review.
+- A phrase may be listed twice only with the same meaning, and has to be one clause.
+- A curve's name or a policy's id may appear only once in its file.
+- Names of curves and lines, and policy ids, are compared exactly, apart from the spaces around them. So "Marine" and "marine" are two lines.
+- An amount with a fraction of a cent is refused, and not rounded.
+- A term has to end by the year 9999, and a file's premiums, without their signs, can't add up to more than 92,233,720,368,547,758.07.
+- Policies are reported in the file's order, and totals by line and then year. The CSV totals leave out "All lines", so that a column can be summed.
+- In CSV output, a cell that a spreadsheet would run as a formula gets a `'` before it.

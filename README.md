@@ -1,3 +1,62 @@
 # seasonal
 
-Gives each written policy a seasonal earning curve, chosen from its coverage description, and spreads its premium over its months.
+Gives each written policy a seasonal earning curve, chosen by the phrases in its coverage description, and spreads its premium over its months. It reports each policy's curve and the phrase that chose it, the monthly earned totals by line of business, and the policies to review.
+
+## Running it
+Build it with `stet release -o out/seasonal`. Then:
+
+    out/seasonal --curves examples/curves.csv --phrases examples/phrases.csv examples/policies.csv
+
+```text
+Policies
+policy  line       premium  curve    phrase        reason
+M-101   Marine     1850.00  boat     boat          longest match
+M-102   Marine     2400.00  uniform  year-round    overrides winter boat storage
+L-201   Liability   990.55  snow     snow plowing  longest match
+L-202   Liability   640.00  uniform                no phrase matched
+
+Earned by line of business
+line       year     jan     feb     mar     apr     may     jun     jul     aug     sep     oct     nov     dec    total
+Liability  2027  510.56  434.29  205.70   53.38   53.31   53.31   53.38   53.31   53.31   53.38   53.31   53.31  1630.55
+Marine     2027  200.16  199.92  236.92  311.16  458.92  569.92  607.16  569.92  403.42  274.16  218.42  199.92  4250.00
+All lines  2027  710.72  634.21  442.62  364.54  512.23  623.23  660.54  623.23  456.73  327.54  271.73  253.23  5880.55
+
+For review
+policy  reason             description
+L-202   no phrase matched  Corner bakery
+```
+
+To print one table as CSV, add `--csv policies`, `--csv totals` or `--csv review`. `--csv schedule` lists what each policy earns in each of its months.
+
+It exits with 1 for a mistake in a file, which it names with its line, with 2 for a wrong option or a file that it can't read, and with 3 if the report couldn't be written.
+
+## The files
+All three are CSV in UTF-8 with a header row, as in examples/. Other columns are ignored.
+
+| File | Columns |
+|-|-|
+| Curves | `curve`, and `jan` to `dec` in basis points that sum to 10,000. The curve `uniform` is built in. |
+| Phrases | `phrase`, `kind` (`risk` or `negating`), and for a risk phrase its `curve`. "not seasonal" and "year-round" always negate. |
+| Policies | `policy`, `line`, `start` (2027-01-31), `months`, `premium` (1200.50, or negative for a return) and `description` |
+
+## The rules
+Phrases match whole words, in any case, and a hyphen counts as a space. A clause ends at a semicolon, a line break or the end of a sentence.
+
+1. If any clause has both a negating phrase and a seasonal one, the policy is uniform.
+2. Otherwise the longest risk phrase chooses the curve. Of two that are as long, the first in the text does.
+3. With no risk phrase, the policy is uniform. If no phrase matched at all, it's listed for review.
+
+A policy's months share its premium in proportion to their weights, so a term needn't be a year. Each share is rounded toward zero. The leftover cents go to the months that lost the most by that, and to the earlier month in a tie. If the curve has no weight in the whole term, the policy is uniform and is listed for review.
+
+NOTES.md has the finer rules, and the open questions for the actuary.
+
+## What's proved, and what's only tested
+Proved, for the amounts and choices that the program works out:
+- Every curve's weights sum to 10,000.
+- A policy's earned amounts sum to its premium, and there's one for each month of its term. Each is less than a cent from its exact share, is zero if its month has no weight, and never has the opposite sign to the premium.
+- Given the phrases that were found in each clause, a negating phrase beside a seasonal one makes the policy uniform. Otherwise a longest risk phrase chooses the curve. A policy for which none was found is uniform and is picked for review.
+- Each total for a line and a month is just what that line's policies earn in that month, and the totals add up to the written premium.
+
+Only tested, by examples and against a slow model on generated policies: reading the files, cutting text into clauses, finding the phrases and measuring their length, breaking ties, which months get the leftover cents, and printing the tables with their total column. A script runs the built program on 90,000 policies and 10,000 phrases.
+
+Checked at run time: no sum overflows. Premiums that could make one do so are refused as they're read.

@@ -50,6 +50,11 @@ pub fn Assessment.needs_review(self) -> Bool { @choice.reason is :no_match or @i
 
 // Returns the policies that a person should look at, in the order they were given.
 pub fn for_review(assessments: [Assessment]) -> List<Assessment> {
+  // It lists those that matched no phrase or couldn't use their curve, once each, and no others.
+  claim result == assessments.filter(assessment => {
+    assessment.choice.reason is :no_match or assessment.curve != assessment.choice.curve
+  })
+
   claim every assessment in assessments {
     if assessment.choice.reason is :no_match or assessment.curve != assessment.choice.curve {
       result.has(assessment)

@@ -25,3 +25,7 @@ test "a policy that matches nothing is listed for review, and other uniform ones
   expect for_review(assessments).map(assessment => assessment.policy.description).join("|")
     == "Bakery|"
 }
+
+test "a policy that matched isn't listed for review, however long its term" {
+  expect for_review([assessed("2027-06-01", each(12, 31, 120), "Snow plowing")]).is_empty()
+}

@@ -45,3 +45,11 @@ test "a negation alone is a match, and no phrase isn't" {
   expect chosen(each("Bakery", "")) == "uniform by nothing"
   expect choice_for(each("Bakery", "")).reason is :no_match
 }
+
+test "an override names the first clause with both, its first negation and its longest season" {
+  choice = choice_for(
+    "Not seasonal; boat, homeowners, orchard, jet ski, all year, year-round; snow plowing all year"
+  )
+  expect choice.phrase?.text == "all year"
+  expect choice.reason is :overrides(seasonal) and seasonal.text == "orchard"
+}

@@ -14,8 +14,24 @@ pub type Assessment {
   claim @earned.size == @policy.term.months
   claim @earned.sum(amount => amount.units) == @policy.premium.units
 
+  // The amounts are the policy's own premium, spread over its own term by the curve that's shown.
+  claim earning.spread(@policy.premium, @curve, @policy.term) == @earned
+
+  // That's the chosen curve, unless the chosen one has no weight in the term.
+  claim @curve
+    == if earning.has_weight(@choice.curve, @policy.term) {
+      @choice.curve
+    } else {
+      curves.uniform()
+    }
+
 pub fn assess_all(written: [Policy], phrase_list: PhraseList) -> List<Assessment> {
   claim result.size == written.size and every at, policy in written { result[at].policy == policy }
+
+  // Each choice is made from the phrases in that policy's description, and from nothing else.
+  claim every at, policy in written {
+    result[at].choice == choosing.choose(phrase_list.find_by_clause(policy.description))
+  }
 
   written.map(
     policy => assess(policy, choosing.choose(phrase_list.find_by_clause(policy.description)))
@@ -26,13 +42,6 @@ pub fn assess_all(written: [Policy], phrase_list: PhraseList) -> List<Assessment
 // to be earned, so it's spread by the uniform curve.
 fn assess(policy: Policy, choice: Choice) -> Assessment {
   claim result.policy == policy and result.choice == choice
-  claim earning.spread(policy.premium, result.curve, policy.term) == result.earned
-  claim result.curve
-    == if earning.spread(policy.premium, choice.curve, policy.term) is none {
-      curves.uniform()
-    } else {
-      choice.curve
-    }
 
   if earning.spread(policy.premium, choice.curve, policy.term) is some(earned) {
     return Assessment { policy, choice, curve: choice.curve, earned }

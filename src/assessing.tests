@@ -29,3 +29,7 @@ test "a policy that matches nothing is listed for review, and other uniform ones
 test "a policy that matched isn't listed for review, however long its term" {
   expect for_review([assessed("2027-06-01", each(12, 31, 120), "Snow plowing")]).is_empty()
 }
+
+test "only the description is searched, and not the policy's id or its line" {
+  expect samples.assessed("Boat,Snow plowing,2027-01-01,12,90,Bakery")[0].choice.reason is :no_match
+}

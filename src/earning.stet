@@ -29,7 +29,7 @@ fn weights_in(curve: Curve, term: Term) -> List<Int> {
 // and to the earlier of two that lost the same.
 pub fn spread(premium: Usd, curve: Curve, term: Term) -> List<Usd>? {
   spec weights = term_weights(curve, term)
-  claim (result is not none) == weights.any(weight => weight > 0)
+  claim (result is not none) == has_weight(curve, term)
   claim if result is some(earned) {
     earned.size == term.months and earned.sum(amount => amount.units) == premium.units
   }
@@ -55,6 +55,11 @@ pub fn spread(premium: Usd, curve: Curve, term: Term) -> List<Usd>? {
   }
 
   premium.split_by_weights(weights_in(curve, term))
+}
+
+// Whether the curve gives any weight to some month of the term.
+pub spec fn has_weight(curve: Curve, term: Term) -> Bool {
+  term_weights(curve, term).any(weight => weight > 0)
 }
 
 spec fn term_weights(curve: Curve, term: Term) -> [Int] {

@@ -1,6 +1,7 @@
 // Spreads a premium over the months of a policy's term.
 import time
 import ./curves { Curve }
+import ./shares
 
 pub type Usd = Decimal(2)
 
@@ -54,7 +55,19 @@ pub fn spread(premium: Usd, curve: Curve, term: Term) -> List<Usd>? {
     }
   }
 
-  premium.split_by_weights(weights_in(curve, term))
+  // With the sum, this leaves just one answer. A return premium is split as a charge would be.
+  claim if result is some(earned) {
+    shares.follows_leftover_rule(
+      earned.map(amount => amount.units.abs()),
+      premium.units.abs(),
+      weights,
+    )
+  }
+
+  month_weights = weights_in(curve, term)
+  if month_weights.sum() == 0 { return none }
+  cents = shares.split(i128(premium.units).abs(), month_weights)
+  cents.map(share => Usd.units(Int(if premium < 0 { -share } else { share })))
 }
 
 // Whether the curve gives any weight to some month of the term.

@@ -38,3 +38,18 @@ test "a term that's all out of season can't be spread" {
   expect spread(100, snow(), term(4, 7)) is none
   expect spread(100, snow(), term(4, 8)) is not none
 }
+
+type Months = Int where 1 <= it <= 40
+
+test "the shares are those of std's own split" (premium: Usd, month: time.Month, months: Months) {
+  curve = each(snow(), curves.uniform())
+  expect spread(premium, curve, term(month, months))
+    == premium.split_by_weights(weights_in(curve, term(month, months)))
+}
+
+test "the largest amounts are spread, over one month or to the end of the calendar" {
+  premium = Usd.units(each(Int.max_value(), Int.min_value()))
+  whole_term = term(1, each(1, 95_676))
+  expect spread(premium, snow(), whole_term)
+    == premium.split_by_weights(weights_in(snow(), whole_term))
+}

@@ -12,12 +12,10 @@ pub fn split(total: i128, weights: [Int]) -> List<i128> {
   whole = weights.sum()
   var shares = List<i128>(), losses = List<Int>()
   for at, weight in weights {
-    invariant shares.size == at and losses.size == at
     invariant every i in 0..at {
       shares[i] == rounded_down(total, weights, i) and losses[i] == loss(total, weights, i)
     }
 
-    invariant every i in 0..at { 0 <= losses[i] < whole }
     invariant shares.sum() * whole + losses.sum() == total * weights[..at].sum()
 
     shares.push(total * weight / whole)

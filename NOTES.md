@@ -20,7 +20,8 @@
 ## Other rules that a user would notice
 - Plurals aren't guessed, so "boat" doesn't match "boats". List both.
 - A phrase doesn't match across punctuation, apart from a hyphen or a full stop that doesn't end a sentence.
-- `!` and `?` end a sentence. So does a full stop, unless a letter or a digit comes right after it, or it follows approx, co, e.g, excl, ft, i.e, inc, incl, ltd, mt, st or U.S.
+- `!` and `?` end a sentence. So does a full stop, unless a letter or a digit comes right after it, or it follows a length such as 24ft, or one of the words approx, co, e.g, excl, ft, i.e, inc, incl, ltd, mt, st and U.S.
+- A line break is any that Unicode has, including the vertical tab that word processors use.
 - A risk phrase may choose `uniform`, which keeps ordinary risks off the review list. It competes by length like any other, but isn't seasonal, so a negating phrase beside it overrides nothing.
 - A negating phrase with no risk phrase counts as a match, so that policy isn't listed for review.
 - A phrase may be listed twice only with the same meaning, and has to be one clause.

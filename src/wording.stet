@@ -39,7 +39,11 @@ pub fn clauses(text: Str) -> List<Text> {
 }
 
 fn role(char: Char) -> Role {
-  if char is ';' | '!' | '?' | '\n' | '\r' | '\u{2028}' | '\u{2029}' { return :ends_clause }
+  if char is ';' | '!' | '?' { return :ends_clause }
+  if char is '\n' | '\u{b}' | '\u{c}' | '\r' | '\u{85}' | '\u{2028}' | '\u{2029}' {
+    return :ends_clause
+  }
+
   if char == '.' { return :full_stop }
   if char.is_space() or char == '\u{200b}' { return :between_words }
   if unicode.is_default_ignorable(char) { return :invisible }
@@ -52,9 +56,14 @@ fn role(char: Char) -> Role {
   }
 }
 
-// Returns whether a full stop ends a sentence, which it doesn't in "3.5 tons" or "Lake St. Clair".
+// Returns whether a full stop ends a sentence, which it doesn't in "3.5 tons", "24ft. boat" or
+// "Lake St. Clair".
 fn ends_sentence(before: Str, next: Char?) -> Bool {
   if next is some(char) and role(char) is :in_word { return false }
+  if before.strip_suffix("ft") is some(length) and length.bytes.last() is some('0'..='9') {
+    return false
+  }
+
   not abbreviations.any(abbreviation => before.ends_with(" {abbreviation}"))
 }
 

@@ -16,6 +16,11 @@ test "a clause ends at a semicolon, a line break or the end of a sentence" {
   expect clauses("Runs first. Not seasonal") == [" runs first ", " not seasonal "]
 }
 
+test "every kind of line break ends a clause" {
+  end = each("\r", "\u{b}", "\u{c}", "\u{85}", "\u{2028}", "\u{2029}")
+  expect clauses("boat{end}not seasonal") == [" boat ", " not seasonal "]
+}
+
 test "other punctuation stays in the clause, as words" {
   expect clauses("Boat, dock: (not seasonal)") == [" boat , dock : ( not seasonal ) "]
   expect clauses("snow/ice") == [" snow / ice "]
@@ -24,6 +29,11 @@ test "other punctuation stays in the clause, as words" {
 test "a decimal point or an abbreviation doesn't end a clause" {
   expect clauses("24.5 ft. boat on Lake St. Clair, e.g. ferry")
     == [" 24 5 ft boat on lake st clair , e g ferry "]
+}
+
+test "a length in feet doesn't end a clause, even with no space before its unit" {
+  expect clauses("Year-round 24ft. boat") == [" year round 24ft boat "]
+  expect clauses("Raft. Opens May 1st. Boat") == [" raft ", " opens may 1st ", " boat "]
 }
 
 test "text with no words has no clauses" { expect clauses(each("", " ", " - ", ".;\n")).is_empty() }

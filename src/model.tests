@@ -52,30 +52,44 @@ fn Written.weights(self, curve: Str) -> List<Int> {
   List.filled_by(@months, at => year_weights(curve)[(@month - 1 + at) % 12])
 }
 
-fn negates(text: Str) -> Bool {
-  text.contains(" not seasonal ") or text.contains(" year round ")
-}
+const negations: [(Str, Str); 2] = [("not seasonal", "not seasonal"), ("year round", "year-round")]
 
-// Returns none if no phrase matches.
-fn chosen_curve(text: Str) -> Text? {
-  for clause in text.split(';') {
-    if negates(clause)
-        and risks.any(((phrase, curve)) => curve != "uniform" and clause.contains(" {phrase} ")) {
-      return "uniform"
+data Verdict { curve: Text = "uniform", phrase: Text = "", reason: Text }
+
+fn first_negation(text: Str) -> Text? {
+  for at in 0..text.size {
+    for (words, phrase) in negations {
+      if text[at..].starts_with(" {words} ") { return Text(phrase) }
     }
   }
 
-  var best: Text? = if negates(text) { "uniform" } else { none }, best_size = 0
+  none
+}
+
+fn longest_risk(text: Str, only_seasonal: Bool) -> Verdict? {
+  var best: Verdict? = none
   for at in 0..text.size {
     for (phrase, curve) in risks {
-      if text[at..].starts_with(" {phrase} ") and phrase.size > best_size {
-        best = curve
-        best_size = phrase.size
+      if only_seasonal and curve == "uniform" { continue }
+      if text[at..].starts_with(" {phrase} ") and phrase.size > (best?.phrase.size else 0) {
+        best = Verdict { curve, phrase, reason: "longest match" }
       }
     }
   }
 
   best
+}
+
+fn verdict_on(text: Str) -> Verdict {
+  for clause in text.split(';') {
+    if first_negation(clause) is some(phrase) and longest_risk(clause, true) is some(seasonal) {
+      return Verdict { phrase, reason: "overrides {seasonal.phrase}" }
+    }
+  }
+
+  if longest_risk(text, false) is some(longest) { return longest }
+  phrase = first_negation(text) else return Verdict { reason: "no phrase matched" }
+  Verdict { phrase, reason: "negating phrase alone" }
 }
 
 // Rounds each share down, and then hands out the leftover cents one at a time.
@@ -95,47 +109,79 @@ fn dollars(cents: Int) -> Text {
   "{if cents < 0 { "-" } else { "" }}{cents.abs() / 100}.{(cents.abs() % 100).zero_pad(2)}"
 }
 
-// What the model expects of each table, with the cells of a row joined by spaces.
+// What the model expects of each table, with the cells of a row joined by |.
 data Expected {
-  curves: List<Text> = [],
+  policies: List<Text> = [],
   review: List<Text> = [],
   schedule: List<Text> = [],
   totals: List<Text> = [],
+  all_lines: List<Text> = [],
 }
 
 fn model(book: [Written]) -> Expected {
-  var expected = Expected {}, sums = Map<(Text, Int), [Int; 12]>()
+  var expected = Expected {}
+  var by_line = Map<(Text, Int), [Int; 12]>(), all_lines = Map<(Text, Int), [Int; 12]>()
   for id, policy in book {
-    chosen = chosen_curve(policy.description())
-    var curve = chosen else "uniform"
-    is_out_of_season = policy.weights(curve).sum() == 0
-    if is_out_of_season { curve = "uniform" }
-    if is_out_of_season or chosen is none { expected.review.push("{id}") }
-    expected.curves.push("{id} {curve}")
+    var verdict = verdict_on(policy.description())
+    is_out_of_season = policy.weights(verdict.curve).sum() == 0
+    if is_out_of_season {
+      verdict = Verdict {
+        phrase: verdict.phrase,
+        reason: "{verdict.curve} has no weight in the term",
+      }
+    }
 
-    for at, cents in shares(policy.cents, policy.weights(curve)) {
+    line = Text(policy.line.name)
+    expected.policies.push(
+      "{id}|{line}|{dollars(policy.cents)}|{verdict.curve}|{verdict.phrase}|{verdict.reason}"
+    )
+    if is_out_of_season or verdict.phrase == "" {
+      expected.review.push("{id}|{verdict.reason}|{one_line(policy.description())}")
+    }
+
+    for at, cents in shares(policy.cents, policy.weights(verdict.curve)) {
       year = 2027 + (policy.month - 1 + at) / 12
       month = (policy.month - 1 + at) % 12
-      expected.schedule.push(
-        "{id} {policy.line.name} {year}-{(month + 1).zero_pad(2)} {dollars(cents)}"
-      )
-      sums.get_or_insert((Text(policy.line.name), year), [0; 12])[month] += cents
+      expected.schedule.push("{id}|{line}|{year}-{(month + 1).zero_pad(2)}|{dollars(cents)}")
+      by_line.get_or_insert((line, year), [0; 12])[month] += cents
+      all_lines.get_or_insert((Text("All lines"), year), [0; 12])[month] += cents
     }
   }
 
-  for key in sums.keys().sorted() {
-    expected.totals.push(
-      "{key.0} {key.1} {sums[key].map(dollars).join(" ")} {dollars(sums[key].sum())}"
-    )
-  }
-
-  expected
+  Expected { ..expected, totals: total_rows(by_line), all_lines: total_rows(all_lines) }
 }
 
-fn printed_rows(table: Str) -> List<List<Text>> {
-  result = run_command("--curves curves --phrases phrases --csv {table} policies")
+fn total_rows(sums: Map<(Text, Int), [Int; 12]>) -> List<Text> {
+  sums.keys().sorted().map(key => {
+    "{key.0}|{key.1}|{sums[key].map(dollars).join("|")}|{dollars(sums[key].sum())}"
+  })
+}
+
+fn one_line(text: Str) -> Text { text.words().list().join(" ") }
+
+// The lines of the report for people, without the spaces that line up its columns.
+fn Expected.report(self) -> List<Text> {
+  months = "jan feb mar apr may jun jul aug sep oct nov dec"
+  sections = [
+    section("Policies", "policy line premium curve phrase reason", @policies),
+    section("Earned by line of business", "line year {months} total", @totals + @all_lines),
+    section("For review", "policy reason description", @review),
+  ]
+  sections.join("\n\n").lines().map(line => one_line(line.replace("|", " ")))
+}
+
+fn section(title: Str, headings: Str, rows: [Text]) -> Text {
+  if rows.is_empty() { "{title}: none" } else { "{title}\n{headings}\n{rows.join("\n")}" }
+}
+
+fn printed(options: Str) -> Text {
+  result = run_command("--curves curves --phrases phrases {options}policies")
   expect result.exit_code == 0
-  copy csv.rows(result.stdout, ',')[1..]
+  result.stdout
+}
+
+fn printed_rows(table: Str) -> List<Text> {
+  csv.rows(printed("--csv {table} "), ',')[1..].map(row => row.map(csv.unescape_formula).join("|"))
 }
 
 test "every table matches the model" (book: List<Written>) with scenarios {
@@ -151,10 +197,11 @@ test "every table matches the model" (book: List<Written>) with scenarios {
     autostart: false,
     files: [("curves", samples.curves_csv), ("phrases", samples.phrases_csv), ("policies", input)],
     () => {
-      expect printed_rows("policies").map(row => "{row[0]} {row[3]}") == expected.curves
-      expect printed_rows("review").map(row => row[0]) == expected.review
-      expect printed_rows("schedule").map(row => row.join(" ")) == expected.schedule
-      expect printed_rows("totals").map(row => row.join(" ")) == expected.totals
+      expect printed_rows("policies") == expected.policies
+      expect printed_rows("review") == expected.review
+      expect printed_rows("schedule") == expected.schedule
+      expect printed_rows("totals") == expected.totals
+      expect printed("").lines().map(one_line) == expected.report()
     },
   )
 }

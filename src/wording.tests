@@ -1,3 +1,5 @@
+import ./writing { Description }
+
 test "case, spaces and hyphens make no difference" {
   text =
     each("year round", "Year-Round", " YEAR \t round. ", "year\u{a0}– round", "year\u{2011}round")
@@ -43,4 +45,14 @@ test "every word has one space on each side" (text: Text) {
     expect clause.starts_with(" ") and clause.ends_with(" ")
     expect not clause.is_blank() and not clause.contains("  ")
   }
+}
+
+test "a description is cut into the clauses that it was written from" (description: Description) {
+  expect clauses(description.typed()) == description.plain()
+}
+
+test "a full stop after any listed abbreviation stays in its clause" {
+  short = each("approx", "Co", "e.g", "excl", "ft", "i.e", "Inc", "incl", "Ltd", "Mt", "St", "U.S")
+  expect clauses("boat {short}. not seasonal").size == 1
+  expect clauses("boat x{short}. not seasonal").size == 2
 }

@@ -1,0 +1,81 @@
+// Descriptions for tests to generate. Each knows its own clauses and words, so a test can say what
+// should be found in one without parsing it.
+
+// There are few words, so that phrases often form, overlap and share a clause.
+pub table Word | typed: Str            | plain: Str {
+  boat         | "boat"                | "boat"
+  boathouse    | "boathouse"           | "boathouse"
+  plowing      | "Snow plowing"        | "snow plowing"
+  storage      | "Winter boat storage" | "winter boat storage"
+  seasonal     | "sea\u{ad}sonal"      | "seasonal"
+  rental       | "boat rental"         | "boat rental"
+  negated      | "not"                 | "not"
+  not_seasonal | "Not seasonal"        | "not seasonal"
+  year_round   | "year-round"          | "year round"
+  all_year     | "all year"            | "all year"
+  orchard      | "orchard"             | "orchard"
+  jet_ski      | "Jet Ski"             | "jet ski"
+  homeowners   | "homeowners"          | "homeowners"
+  cafe         | "Cafe\u{301}"         | "café"
+  owners       | "owner’s"             | "owner ' s"
+  saint        | "St."                 | "st"
+  example      | "e.g."                | "e g"
+  feet         | "24.5ft."             | "24 5ft"
+  first        | "first"               | "first"  // It ends as "St." does, but is no abbreviation.
+}
+
+// What may come between two words of a clause.
+pub table Gap | typed: Str | plain: Str {
+  space       | " "        | " "
+  spaces      | "  \t"     | " "
+  hard_space  | "\u{a0}"   | " "
+  hyphen      | "-"        | " "
+  dash        | " – "      | " "
+  dot         | "."        | " "
+  comma       | ", "       | " , "
+  loose_comma | " , "      | " , "
+  bracket     | " ("       | " ( "
+  quote       | "\""       | " \" "
+}
+
+// What may come between two clauses.
+pub table End  | typed: Str {
+  semicolon    | ";"
+  sentence     | ". "
+  paragraph    | ".\r\n\r\n"
+  dots         | "... "
+  exclamation  | "!"
+  question     | "? "
+  line         | "\n"
+  vertical_tab | "\u{b}"
+}
+
+pub data Clause { words: List<(Word, Gap)>, is_in_capitals: Bool, end: End }
+pub data Description { clauses: [Clause; 3] }
+
+// Returns the text as an underwriter would type it.
+pub fn Description.typed(self) -> Text {
+  var text = ""
+  for at, clause in @clauses {
+    if at > 0 { text.add(@clauses[at - 1].end.typed) }
+    for position, (word, gap) in clause.words {
+      if position > 0 { text.add(gap.typed) }
+      text.add(if clause.is_in_capitals { word.typed.upper_ascii() } else { Text(word.typed) })
+    }
+  }
+
+  text
+}
+
+// Returns the clauses that aren't empty, in lower case and with a space around every word.
+pub fn Description.plain(self) -> List<Text> {
+  @clauses.filter(clause => not clause.words.is_empty()).map(clause => {
+    var text = ""
+    for position, (word, gap) in clause.words {
+      text.add(if position > 0 { gap.plain } else { " " })
+      text.add(word.plain)
+    }
+
+    text + " "
+  })
+}

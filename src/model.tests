@@ -4,92 +4,95 @@ import csv
 import server/scenarios { run_command }
 import ./main
 import ./samples
-
-// There are few words, so that phrases often form, overlap and share a clause.
-table Word   | text: Str {
-  boat       | "boat"
-  boathouse  | "boathouse"
-  plowing    | "snow plowing"
-  storage    | "winter boat storage"
-  seasonal   | "seasonal"
-  rental     | "boat rental"
-  negated    | "not"
-  year_round | "year round"
-  orchard    | "orchard"
-  jet_ski    | "jet ski"
-  homeowners | "homeowners"
-  comma      | ","
-}
+import ./writing { Description }
 
 type Line = auto | marine
 type Month = Int where 1 <= it <= 12
-type Months = Int where 1 <= it <= 26
-data Written { line: Line, month: Month, months: Months, cents: i32, clauses: [List<Word>; 3] }
+type Months = Int where 1 <= it <= 40
+data Written { line: Line, month: Month, months: Months, cents: i32, description: Description }
 
-// The example's phrases that those words can form, with their curves.
-const risks: [(Str, Str); 7] = [
-  ("boat", "boat"),
-  ("jet ski", "boat"),
-  ("seasonal boat rental", "boat"),
-  ("snow plowing", "snow"),
-  ("winter boat storage", "snow"),
-  ("orchard", "harvest"),
-  ("homeowners", "uniform"),
-]
+// A phrase as the list spells it, and as its plain words. One that negates has no curve.
+data Listed { text: Text, words: Text, curve: Text? }
+data Lists { curves: List<(Text, [Int; 12])>, phrases: List<Listed> }
 
-table year_weights(curve: Str) -> [Int; 12] {
-  "boat"    => [0, 0, 200, 600, 1400, 2000, 2200, 2000, 1100, 400, 100, 0]
-  "snow"    => [3000, 2500, 1000, 0, 0, 0, 0, 0, 0, 0, 1000, 2500]
-  "harvest" => [200, 200, 300, 500, 700, 800, 900, 1400, 2200, 1900, 700, 200]
-  else      => [834, 833, 833, 834, 833, 833, 834, 833, 833, 834, 833, 833]
+const built_in = Lists {
+  curves: [("uniform", [834, 833, 833, 834, 833, 833, 834, 833, 833, 834, 833, 833])],
+  phrases: [
+    Listed { text: "not seasonal", words: "not seasonal", curve: none },
+    Listed { text: "year-round", words: "year round", curve: none },
+  ],
 }
 
-fn Written.description(self) -> Text {
-  @clauses.map(words => " {words.map(word => word.text).join(" ")} ").join(";")
-}
-
-fn Written.weights(self, curve: Str) -> List<Int> {
-  List.filled_by(@months, at => year_weights(curve)[(@month - 1 + at) % 12])
-}
-
-const negations: [(Str, Str); 2] = [("not seasonal", "not seasonal"), ("year round", "year-round")]
-
-data Verdict { curve: Text = "uniform", phrase: Text = "", reason: Text }
-
-fn first_negation(text: Str) -> Text? {
-  for at in 0..text.size {
-    for (words, phrase) in negations {
-      if text[at..].starts_with(" {words} ") { return Text(phrase) }
-    }
+// The example's curves, and those of its phrases that a generated description can hold.
+fn example_lists() -> Lists {
+  var lists = built_in
+  lists.curves.push(("boat", [0, 0, 200, 600, 1400, 2000, 2200, 2000, 1100, 400, 100, 0]))
+  lists.curves.push(("snow", [3000, 2500, 1000, 0, 0, 0, 0, 0, 0, 0, 1000, 2500]))
+  lists.curves.push(("harvest", [200, 200, 300, 500, 700, 800, 900, 1400, 2200, 1900, 700, 200]))
+  lists.phrases.push(Listed { text: "all year", words: "all year", curve: none })
+  for (text, curve) in [
+    ("boat", "boat"),
+    ("jet ski", "boat"),
+    ("seasonal boat rental", "boat"),
+    ("snow plowing", "snow"),
+    ("winter boat storage", "snow"),
+    ("orchard", "harvest"),
+    ("homeowners", "uniform"),
+  ] {
+    lists.phrases.push(Listed { text, words: text, curve: Text(curve) })
   }
 
-  none
+  lists
 }
 
-fn longest_risk(text: Str, only_seasonal: Bool) -> Verdict? {
-  var best: Verdict? = none
-  for at in 0..text.size {
-    for (phrase, curve) in risks {
-      if only_seasonal and curve == "uniform" { continue }
-      if text[at..].starts_with(" {phrase} ") and phrase.size > (best?.phrase.size else 0) {
-        best = Verdict { curve, phrase, reason: "longest match" }
-      }
-    }
+fn Lists.weights(self, curve: Str, policy: Written) -> List<Int> {
+  (_, year) = @curves.first_where(((name, _)) => name == curve) else panic("it's listed")
+  List.filled_by(policy.months, at => year[(policy.month - 1 + at) % 12])
+}
+
+// Returns the phrases in a plain clause, by where they end. Of two that end together, the longer
+// comes first.
+fn Lists.found_in(self, clause: Str) -> List<Listed> {
+  longest_first = @phrases.sorted_by(phrase => -phrase.words.size)
+  var found = List<Listed>()
+  for end in 0..=clause.size {
+    found.append(longest_first.filter(phrase => clause.bytes[..end].ends_with(" {phrase.words} ")))
+  }
+
+  found
+}
+
+fn longest(phrases: [Listed]) -> Listed? {
+  var best: Listed? = none
+  for phrase in phrases {
+    if phrase.words.char_count() > (best?.words.char_count() else 0) { best = phrase }
   }
 
   best
 }
 
-fn verdict_on(text: Str) -> Verdict {
-  for clause in text.split(';') {
-    if first_negation(clause) is some(phrase) and longest_risk(clause, true) is some(seasonal) {
-      return Verdict { phrase, reason: "overrides {seasonal.phrase}" }
+data Verdict { curve: Text = "uniform", phrase: Text = "", reason: Text }
+
+fn Lists.verdict_on(self, description: Description) -> Verdict {
+  var all_found = List<Listed>()
+  for clause in description.plain() {
+    found = @found_in(clause)
+    seasons = found.filter(phrase => (phrase.curve else "uniform") != "uniform")
+    if found.first_where(phrase => phrase.curve is none) is some(negation)
+        and longest(seasons) is some(seasonal) {
+      return Verdict { phrase: negation.text, reason: "overrides {seasonal.text}" }
     }
+
+    all_found.extend(found)
   }
 
-  if longest_risk(text, false) is some(longest) { return longest }
-  phrase = first_negation(text) else return Verdict { reason: "no phrase matched" }
-  Verdict { phrase, reason: "negating phrase alone" }
+  if longest(all_found.filter(phrase => phrase.curve is not none)) is some(risk)
+      and risk.curve is some(curve) {
+    return Verdict { curve, phrase: risk.text, reason: "longest match" }
+  }
+
+  negation = all_found.first() else return Verdict { reason: "no phrase matched" }
+  Verdict { phrase: negation.text, reason: "negating phrase alone" }
 }
 
 // Rounds each share down, and then hands out the leftover cents one at a time.
@@ -118,12 +121,12 @@ data Expected {
   all_lines: List<Text> = [],
 }
 
-fn model(book: [Written]) -> Expected {
+fn model(lists: Lists, book: [Written]) -> Expected {
   var expected = Expected {}
   var by_line = Map<(Text, Int), [Int; 12]>(), all_lines = Map<(Text, Int), [Int; 12]>()
   for id, policy in book {
-    var verdict = verdict_on(policy.description())
-    is_out_of_season = policy.weights(verdict.curve).sum() == 0
+    var verdict = lists.verdict_on(policy.description)
+    is_out_of_season = lists.weights(verdict.curve, policy).sum() == 0
     if is_out_of_season {
       verdict = Verdict {
         phrase: verdict.phrase,
@@ -136,10 +139,10 @@ fn model(book: [Written]) -> Expected {
       "{id}|{line}|{dollars(policy.cents)}|{verdict.curve}|{verdict.phrase}|{verdict.reason}"
     )
     if is_out_of_season or verdict.phrase == "" {
-      expected.review.push("{id}|{verdict.reason}|{one_line(policy.description())}")
+      expected.review.push("{id}|{verdict.reason}|{one_line(policy.description.typed())}")
     }
 
-    for at, cents in shares(policy.cents, policy.weights(verdict.curve)) {
+    for at, cents in shares(policy.cents, lists.weights(verdict.curve, policy)) {
       year = 2027 + (policy.month - 1 + at) / 12
       month = (policy.month - 1 + at) % 12
       expected.schedule.push("{id}|{line}|{year}-{(month + 1).zero_pad(2)}|{dollars(cents)}")
@@ -157,7 +160,9 @@ fn total_rows(sums: Map<(Text, Int), [Int; 12]>) -> List<Text> {
   })
 }
 
-fn one_line(text: Str) -> Text { text.words().list().join(" ") }
+fn one_line(text: Str) -> Text {
+  text.replace("\u{a0}", " ").replace("\u{b}", " ").words().list().join(" ")
+}
 
 // The lines of the report for people, without the spaces that line up its columns.
 fn Expected.report(self) -> List<Text> {
@@ -184,18 +189,20 @@ fn printed_rows(table: Str) -> List<Text> {
   csv.rows(printed("--csv {table} "), ',')[1..].map(row => row.map(csv.unescape_formula).join("|"))
 }
 
-test "every table matches the model" (book: List<Written>) with scenarios {
+fn quoted(cell: Str) -> Text { "\"{cell.replace("\"", "\"\"")}\"" }
+
+fn check_tables(curves_csv: Str, phrases_csv: Str, lists: Lists, book: [Written]) {
   var input = Text(samples.policies_header)
   for id, policy in book {
     input.add("{id},{policy.line.name},2027-{policy.month.zero_pad(2)}-28,{policy.months},")
-    input.add("{dollars(policy.cents)},\"{policy.description()}\"\n")
+    input.add("{dollars(policy.cents)},{quoted(policy.description.typed())}\n")
   }
 
-  expected = model(book)
+  expected = model(lists, book)
   scenarios.run(
     main.main,
     autostart: false,
-    files: [("curves", samples.curves_csv), ("phrases", samples.phrases_csv), ("policies", input)],
+    files: [("curves", curves_csv), ("phrases", phrases_csv), ("policies", input)],
     () => {
       expect printed_rows("policies") == expected.policies
       expect printed_rows("review") == expected.review
@@ -204,4 +211,8 @@ test "every table matches the model" (book: List<Written>) with scenarios {
       expect printed("").lines().map(one_line) == expected.report()
     },
   )
+}
+
+test "every table matches the model" (book: List<Written>) with scenarios {
+  check_tables(samples.curves_csv, samples.phrases_csv, example_lists(), book)
 }

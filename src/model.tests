@@ -216,3 +216,60 @@ fn check_tables(curves_csv: Str, phrases_csv: Str, lists: Lists, book: [Written]
 test "every table matches the model" (book: List<Written>) with scenarios {
   check_tables(samples.curves_csv, samples.phrases_csv, example_lists(), book)
 }
+
+// A curve, as the points that some months are given. Its peak gets whatever is left of 10,000.
+type Points = Int where 0 <= it <= 4000
+data Shape { given: List<(Month, Points)>, peak: Month }
+
+fn Shape.weights(self) -> [Int; 12] {
+  var weights: [Int; 12] = [0; 12]
+  for (month, points) in @given { weights[month - 1] += min(points, 10_000 - weights.sum()) }
+  weights[@peak - 1] += 10_000 - weights.sum()
+  weights
+}
+
+// A phrase, as a run of words from one of the descriptions, so that it's sure to match somewhere.
+type Effect = spring | summer | winter | uniform | negating
+type WordCount = Int where 1 <= it <= 4
+data Excerpt { clause: u8, first_word: u8, word_count: WordCount, effect: Effect, is_loud: Bool }
+
+fn Excerpt.listed(self, clauses: [Text]) -> Listed {
+  rest = clauses[Int(@clause) % clauses.size].words().list()
+  words = rest[Int(@first_word) % rest.size..].first_items(@word_count).join(" ")
+  Listed {
+    text: if @is_loud { words.upper_ascii().replace(" ", "-") } else { words },
+    words,
+    curve: if @effect is :negating { none } else { Text(@effect.name) },
+  }
+}
+
+test "every table matches the model, whatever the curves and phrases" (
+  shapes: [Shape; 3],
+  excerpts: [Excerpt; 10],
+  book: List<Written>,
+) with scenarios {
+  var lists = built_in, curves_csv = "curve,jan,feb,mar,apr,may,jun,jul,aug,sep,oct,nov,dec\n"
+  for at, shape in shapes {
+    name = Text(Effect.all[at].name)
+    curves_csv.add("{name},{shape.weights().map(weight => "{weight}").join(",")}\n")
+    lists.curves.push((name, shape.weights()))
+  }
+
+  var phrases_csv = "phrase,kind,curve\n"
+  clauses = book.flat_map(policy => policy.description.plain())
+  for excerpt in excerpts {
+    if clauses.is_empty() { break }
+    phrase = excerpt.listed(clauses)
+    if lists.phrases.first_where(other => other.words == phrase.words) is some(first) {
+      // A second meaning is a mistake in the file, which phrases.tests tries.
+      if first.curve != phrase.curve { continue }
+    } else {
+      lists.phrases.push(phrase)
+    }
+
+    meaning = if phrase.curve is some(curve) { "risk,{curve}" } else { "negating," }
+    phrases_csv.add("{quoted(phrase.text)},{meaning}\n")
+  }
+
+  check_tables(curves_csv, phrases_csv, lists, book)
+}

@@ -31,6 +31,14 @@ fn load<T: Owned>(file: cli.File, parse: fn(Str) -> T fails sheet.Mistake) -> T 
 }
 
 fn make_report(options: Options) -> Text {
+  // All the policies that were read are assessed, by the phrases that were read, and reported.
+  claim before assessing.assess_all(written, searched) {
+    policies.read returned written and phrases.read returned searched
+  }
+
+  claim before report.as_text(shown) { assessing.assess_all returned shown }
+  claim before report.as_csv(shown, _) { assessing.assess_all returned shown }
+
   curves_by_name = load(options.curves, curves.read)
   phrase_list = load(options.phrases, text => phrases.read(text, curves_by_name))
   assessments = assessing.assess_all(load(options.policies, policies.read), phrase_list)
@@ -46,6 +54,9 @@ fn complain(exit_code: u8, message: Str) -> u8 {
 }
 
 fn main() -> u8 {
+  // A mistake in a file stops the run before any of the report is printed.
+  claim before io.with_stdout(_) { make_report returned _ }
+
   options = cli.read<Options>("seasonal") catch e { return cli.report(e) }
   output = make_report(options) catch e {
     return match e {

@@ -52,6 +52,14 @@ fn words(heading: Str) -> Column { Column { heading, kind: :words } }
 fn figures(heading: Str) -> Column { Column { heading, kind: :figures } }
 
 fn policies_table(assessments: [Assessment]) -> Table {
+  // Each policy has a row, with the curve that it earned by and the phrase that was chosen.
+  claim result.rows.size == assessments.size and every at, assessment in assessments {
+    result.rows[at] is [id, _, _, curve, phrase, _]
+      and id == assessment.policy.id
+      and curve == assessment.curve.name
+      and phrase == (assessment.choice.phrase?.text else "")
+  }
+
   Table {
     columns: [
       words("policy"),
@@ -102,6 +110,10 @@ fn calendar_rows(line: Str, calendar: Calendar) -> List<List<Text>> {
 }
 
 fn review_table(assessments: [Assessment]) -> Table {
+  spec listed = assessing.for_review(assessments)
+  claim result.rows.size == listed.size
+    and every at, assessment in listed { result.rows[at].first() == assessment.policy.id }
+
   Table {
     columns: [words("policy"), words("reason"), words("description")],
     rows: assessing.for_review(assessments).map(review_row),

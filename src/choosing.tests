@@ -53,3 +53,8 @@ test "an override names the first clause with both, its first negation and its l
   expect choice.phrase?.text == "all year"
   expect choice.reason is :overrides(seasonal) and seasonal.text == "orchard"
 }
+
+test "an override is found at the end of a long clause, or after many clauses" {
+  before = each("boat ", "boat; ", "boat. ", "bakery\n").repeat(2000)
+  expect chosen(before + "snow plowing, not seasonal") == "uniform by not seasonal"
+}

@@ -7,9 +7,18 @@ import ./samples
 import ./writing { Description }
 
 type Line = auto | marine
+type Year = Int where 2026 <= it <= 2029
 type Month = Int where 1 <= it <= 12
 type Months = Int where 1 <= it <= 40
-data Written { line: Line, month: Month, months: Months, cents: i32, description: Description }
+
+data Written {
+  line: Line,
+  year: Year,
+  month: Month,
+  months: Months,
+  cents: i32,
+  description: Description,
+}
 
 // A phrase as the list spells it, and as its plain words. One that negates has no curve.
 data Listed { text: Text, words: Text, curve: Text? }
@@ -143,7 +152,7 @@ fn model(lists: Lists, book: [Written]) -> Expected {
     }
 
     for at, cents in shares(policy.cents, lists.weights(verdict.curve, policy)) {
-      year = 2027 + (policy.month - 1 + at) / 12
+      year = policy.year + (policy.month - 1 + at) / 12
       month = (policy.month - 1 + at) % 12
       expected.schedule.push("{id}|{line}|{year}-{(month + 1).zero_pad(2)}|{dollars(cents)}")
       by_line.get_or_insert((line, year), [0; 12])[month] += cents
@@ -194,7 +203,9 @@ fn quoted(cell: Str) -> Text { "\"{cell.replace("\"", "\"\"")}\"" }
 fn check_tables(curves_csv: Str, phrases_csv: Str, lists: Lists, book: [Written]) {
   var input = Text(samples.policies_header)
   for id, policy in book {
-    input.add("{id},{policy.line.name},2027-{policy.month.zero_pad(2)}-28,{policy.months},")
+    input.add(
+      "{id},{policy.line.name},{policy.year}-{policy.month.zero_pad(2)}-28,{policy.months},"
+    )
     input.add("{dollars(policy.cents)},{quoted(policy.description.typed())}\n")
   }
 

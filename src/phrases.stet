@@ -23,6 +23,8 @@ pub type PhraseList {
 // Returns the phrases in each clause of the description, in the order that they end. Overlapping
 // phrases are all there, so a long risk phrase can't hide a negating one.
 pub fn PhraseList.find_by_clause(self, description: Str) -> List<List<Phrase>> {
+  claim result.size == wording.clauses(description).size
+
   wording.clauses(description).map(clause => {
     var found = List<Phrase>()
     @searcher.each_end(clause, (_, index) => found.push(@phrases[index]))

@@ -49,3 +49,10 @@ test "a row that makes no sense is refused" {
   )
   expect read_rows(row) fails Mistake { line: 2, message }
 }
+
+test "a phrase's length is in characters, with a space between its words and around each symbol" {
+  found = read_rows("Café,risk,boat\njet  -  ski,risk,boat\nsnow/ice,risk,snow")
+    .find_by_clause("café jet ski snow/ice")[0]
+  expect found.map(phrase => phrase.length)
+    == [" café ", " jet ski ", " snow / ice "].map(needle => needle.char_count())
+}

@@ -38,6 +38,9 @@ fn make_report(options: Options) -> Text {
 
   claim before report.as_text(shown) { assessing.assess_all returned shown }
   claim before report.as_csv(shown, _) { assessing.assess_all returned shown }
+  claim if succeeds {
+    report.as_text returned result or report.as_csv returned result
+  }
 
   curves_by_name = load(options.curves, curves.read)
   phrase_list = load(options.phrases, text => phrases.read(text, curves_by_name))
@@ -56,6 +59,11 @@ fn complain(exit_code: u8, message: Str) -> u8 {
 fn main() -> u8 {
   // A mistake in a file stops the run before any of the report is printed.
   claim before io.with_stdout(_) { make_report returned _ }
+
+  // Nor does a run exit with 0 unless it printed the whole report.
+  claim if result == 0 {
+    make_report never called or any make_report returned text { io.printed() == text.bytes }
+  }
 
   options = cli.read<Options>("seasonal") catch e { return cli.report(e) }
   output = make_report(options) catch e {

@@ -11,9 +11,9 @@
 ## Rules that must always hold
 1. No curve is used unless its twelve weights sum to exactly 10,000 basis points.
 2. What a policy earns adds up to its written premium, to the cent.
-3. A policy earns only in its own months, and each month is within a cent of its share by the curve.
+3. A policy earns only in its own months, and each month is within a cent of its share by the curve. The leftover cents go to the months that lost the most, and then to the earlier one.
 4. A negating phrase in the same clause as a seasonal phrase makes the policy uniform, however long the seasonal phrase is.
-5. A policy whose text matches no phrase is uniform, and is always listed for review.
+5. A policy whose text matches no phrase is uniform, and is always listed for review. The only others that are listed are those whose curve has no weight in their term.
 6. The totals count every policy's cents once, under its own line of business and in the right month.
 7. A mistake in an input stops the run and is named. I never get a report that quietly leaves something out.
 
@@ -23,11 +23,13 @@
 - `!` and `?` end a sentence. So does a full stop, unless a letter or a digit comes right after it, or it follows a length such as 24ft, or one of the words approx, co, e.g, excl, ft, i.e, inc, incl, ltd, mt, st and U.S.
 - A line break is any that Unicode has, including the vertical tab that word processors use.
 - A risk phrase may choose `uniform`, which keeps ordinary risks off the review list. It competes by length like any other, but isn't seasonal, so a negating phrase beside it overrides nothing.
+- A phrase's length is in characters, counting one space between words and one on each side of a symbol. So "snow/ice" is as long as "snow / ice".
+- If several clauses have an override, the first is reported, with its longest seasonal phrase. Of several negating phrases, the one that ends first is reported, or the longer of two that end together.
 - A negating phrase with no risk phrase counts as a match, so that policy isn't listed for review.
 - A phrase may be listed twice only with the same meaning, and has to be one clause.
-- A curve's name or a policy's id may appear only once in its file.
+- A curve's name or a policy's id may appear only once in its file. So may a column's name, even if that column is ignored.
 - Names of curves and lines, and policy ids, are compared exactly, apart from the spaces around them. So "Marine" and "marine" are two lines.
-- An amount with a fraction of a cent is refused, and not rounded.
+- An amount with a fraction of a cent is refused, and not rounded. So is one with a comma, but one with an exponent, such as 1e3, is accepted.
 - A term has to end by the year 9999, and a file's premiums, without their signs, can't add up to more than 92,233,720,368,547,758.07.
 - Policies are reported in the file's order, and totals by line and then year. The CSV totals leave out "All lines", so that a column can be summed.
 - In CSV output, a cell that a spreadsheet would run as a formula gets a `'` before it.

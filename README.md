@@ -51,12 +51,18 @@ A policy's months share its premium in proportion to their weights, so a term ne
 NOTES.md has the finer rules, and the open questions for the actuary.
 
 ## What's proved, and what's only tested
-Proved, for the amounts and choices that the program works out:
+Proved, for every run that doesn't crash:
 - Every curve's weights sum to 10,000.
-- A policy's earned amounts sum to its premium, and there's one for each month of its term. Each is less than a cent from its exact share, is zero if its month has no weight, and never has the opposite sign to the premium.
-- Given the phrases that were found in each clause, a negating phrase beside a seasonal one makes the policy uniform. Otherwise a longest risk phrase chooses the curve. A policy for which none was found is uniform and is picked for review.
-- Each total for a line and a month is just what that line's policies earn in that month, and the totals add up to the written premium.
+- A policy's earned amounts sum to its premium, and there's one for each month of its term. Each is less than a cent from its exact share, is zero if its month has no weight, and never has the opposite sign to the premium. The leftover cents go to the months that lost the most, and to the earlier month in a tie.
+- A policy earns by the curve that was chosen for it, or by the uniform one if that has no weight in its term.
+- That choice is made from the phrases found in the policy's own description. Finding them is only tested.
+- Given those phrases, a negating phrase beside a seasonal one makes the policy uniform, and the two that are named come from one clause. Otherwise the longest risk phrase chooses the curve, or the first found of two that are as long. With no risk phrase, the policy is uniform. Measuring a phrase's length is only tested.
+- A description is cut into clauses at every semicolon, `!`, `?` and line break, at some full stops, and nowhere else. Each clause keeps all of its ASCII letters and digits, in order. Which full stops end a clause is only tested, and so are case, the spaces between words, and most other characters.
+- The review table has a row for each policy that matched no phrase or whose chosen curve has no weight in its term, and for no other.
+- The policies table has a row for each policy, with its id, the curve that it earned by and the phrase that was chosen.
+- Each total for a line and a month is just what that line's policies earn in that month, and the totals add up to the written premium. Putting them in their table is only tested.
+- Every policy that was read is assessed, by the phrase list that was read, and passed on to the report. The report is printed only once all of it is made, and a run that makes one exits with 0 only if it printed it all.
 
-Only tested, by examples and against a slow model on generated policies: reading the files, cutting text into clauses, finding the phrases and measuring their length, breaking ties, which months get the leftover cents, and printing the tables with their total column. A script runs the built program on 90,000 policies and 10,000 phrases.
+Also only tested: reading the three files and naming their mistakes, the schedule table, the other cells of each table, and writing the tables as text or CSV. Beside the examples, a slow model checks every cell of every table, on generated curves, phrase lists and policies whose descriptions have capitals, hyphens, abbreviations and line breaks. A script runs the built program on 90,000 policies and 10,000 phrases.
 
 Checked at run time: no sum overflows. Premiums that could make one do so are refused as they're read.

@@ -58,3 +58,16 @@ test "an override is found at the end of a long clause, or after many clauses" {
   before = each("boat ", "boat; ", "boat. ", "bakery\n").repeat(2000)
   expect chosen(before + "snow plowing, not seasonal") == "uniform by not seasonal"
 }
+
+test "a mark in the middle of a sentence doesn't hide a negation" {
+  description = each(
+    "Snow plowing for Acme Corp., year-round",
+    "Snow plowing for Smith Bros. (year-round)",
+    "Year-round 150 hp. boat",
+    "Boat No. 12, year-round",
+    "Boat owned by Mr. Smith, year-round",
+    "Boat, trailer etc. used year-round",
+    "Boat (1998?) used year-round",
+  )
+  expect chosen(description) == "uniform by year-round"
+}

@@ -56,3 +56,8 @@ test "a full stop after any listed abbreviation stays in its clause" {
   expect clauses("boat {short}. not seasonal").size == 1
   expect clauses("boat x{short}. not seasonal").size == 2
 }
+
+test "no sentence ends at a comma, whatever comes before it" (before: Text, after: Text) {
+  marks = each(".", "...", "!", "?)", ".”")
+  expect clauses("{before}x{marks}, {after}").size == clauses("{before}x, {after}").size
+}

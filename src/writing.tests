@@ -21,6 +21,12 @@ pub table Word | typed: Str            | plain: Str {
   saint        | "St."                 | "st"
   example      | "e.g."                | "e g"
   feet         | "24.5ft."             | "24 5ft"
+  company      | "Corp. truck"         | "corp truck"
+  engine       | "150hp. motor"        | "150hp motor"
+  hours        | "9 a.m. (weekdays)"   | "9 a m ( weekdays )"
+  number       | "No. 12"              | "no 12"
+  mister       | "Mr. Smith"           | "mr smith"
+  doubt        | "(1998?) hull"        | "( 1998 ) hull"
   first        | "first"               | "first"  // It ends as "St." does, but is no abbreviation.
 }
 
@@ -34,6 +40,9 @@ pub table Gap | typed: Str | plain: Str {
   dot         | "."        | " "
   comma       | ", "       | " , "
   loose_comma | " , "      | " , "
+  dot_comma   | "., "      | " , "
+  dot_colon   | ".): "     | " ) : "
+  loud_comma  | "?!\", "   | " \" , "
   bracket     | " ("       | " ( "
   quote       | "\""       | " \" "
 }

@@ -61,3 +61,12 @@ test "no sentence ends at a comma, whatever comes before it" (before: Text, afte
   marks = each(".", "...", "!", "?)", ".”")
   expect clauses("{before}x{marks}, {after}").size == clauses("{before}x, {after}").size
 }
+
+test "a capitalized word starts a sentence, after most abbreviations or a bracket" {
+  end = each("Corp. ", "etc.) ", "Rd. (", "(1998?) ", "no. ")
+  expect clauses("Boat {end}Office is open").size == 2
+}
+
+test "a sentence needn't start with a capital" {
+  expect clauses("Boat. office; claims: no. office; may 3rd. office").size == 6
+}

@@ -26,7 +26,8 @@ pub table Word | typed: Str            | plain: Str {
   hours        | "9 a.m. (weekdays)"   | "9 a m ( weekdays )"
   number       | "No. 12"              | "no 12"
   mister       | "Mr. Smith"           | "mr smith"
-  doubt        | "(1998?) hull"        | "( 1998 ) hull"
+  doubt        | "hull (1998?) only"   | "hull ( 1998 ) only"
+  forest       | "fore\u{ad}st"        | "forest"
   first        | "first"               | "first"  // It ends as "St." does, but is no abbreviation.
 }
 

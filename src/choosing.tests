@@ -71,3 +71,8 @@ test "a mark in the middle of a sentence doesn't hide a negation" {
   )
   expect chosen(description) == "uniform by year-round"
 }
+
+test "a negation in the next sentence doesn't override, however the first one ends" {
+  first = each("Snow plowing for Acme Inc.", "Snow plowing by Smith & Co.", "Snow plowing…")
+  expect chosen("{first} Office is open year-round.") == "snow by snow plowing"
+}

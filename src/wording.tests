@@ -70,3 +70,14 @@ test "a capitalized word starts a sentence, after most abbreviations or a bracke
 test "a sentence needn't start with a capital" {
   expect clauses("Boat. office; claims: no. office; may 3rd. office").size == 6
 }
+
+test "an ellipsis reads as three full stops" (description: Description, other: Text) {
+  text = description.typed() + other
+  expect clauses(text.replace("...", "…")) == clauses(text.replace("…", "..."))
+}
+
+test "a sentence may end with the name of a company, a road or a unit" (first: Description) {
+  ending = each("Inc", "Co", "Ltd", "Corp", "Bros", "L.L.C", "Rd", "Ave", "lbs", "150hp", "etc")
+  sentence = "{first.typed()} and {ending}."
+  expect clauses("{sentence} Office is open") == clauses(sentence) + clauses("Office is open")
+}

@@ -43,6 +43,7 @@ pub table Gap | typed: Str | plain: Str {
   loose_comma | " , "      | " , "
   dot_comma   | "., "      | " , "
   dot_colon   | ".): "     | " ) : "
+  dots_comma  | "…, "      | " , "
   loud_comma  | "?!\", "   | " \" , "
   bracket     | " ("       | " ( "
   quote       | "\""       | " \" "
@@ -54,6 +55,7 @@ pub table End  | typed: Str {
   sentence     | ". "
   paragraph    | ".\r\n\r\n"
   dots         | "... "
+  ellipsis     | "… "
   exclamation  | "!"
   question     | "? "
   line         | "\n"

@@ -5,15 +5,15 @@ const soft_hyphen: Char = '\u{ad}'
 
 // These lead into a name or a word, so a full stop after one never ends a sentence.
 const leading_abbreviations: List<Text> = [
-  "approx", "capt", "co", "e.g", "excl", "ft", "i.e", "inc", "incl", "ltd", "mr", "mrs", "ms", "mt",
-  "st", "u.s", "vs",
+  "approx", "capt", "e.g", "excl", "ft", "i.e", "incl", "mr", "mrs", "ms", "mt", "st", "u.s", "vs",
 ]
 
 // A sentence may end with one of these, but only does if the next word is capitalized.
 const other_abbreviations: List<Text> = [
-  "a.m", "apt", "assn", "assoc", "aux", "ave", "bldg", "blvd", "bros", "cc", "comm", "corp", "cov",
-  "d.c", "dept", "dr", "equip", "est", "etc", "gal", "hp", "hwy", "ins", "jr", "l.l.c", "lb", "lbs",
-  "liab", "max", "mfg", "min", "misc", "mph", "p.m", "rd", "rte", "sq", "sr", "u.s.a", "yr", "yrs",
+  "a.m", "apt", "assn", "assoc", "aux", "ave", "bldg", "blvd", "bros", "cc", "co", "comm", "corp",
+  "cov", "d.c", "dept", "dr", "equip", "est", "etc", "gal", "hp", "hwy", "inc", "ins", "jr",
+  "l.l.c", "lb", "lbs", "liab", "ltd", "max", "mfg", "min", "misc", "mph", "p.m", "rd", "rte", "sq",
+  "sr", "u.s.a", "yr", "yrs",
   "jan", "feb", "mar", "apr", "jun", "jul", "aug", "sep", "sept", "oct", "nov", "dec",
 ]
 
@@ -44,7 +44,7 @@ fn is_break(char: Char) -> Bool {
 }
 
 // Whether a sentence can end with this.
-pub fn is_mark(char: Char) -> Bool { char is '.' | '!' | '?' }
+pub fn is_mark(char: Char) -> Bool { char is '.' | '…' | '!' | '?' }
 
 // Whether this can stand between a mark and what shows whether the sentence goes on.
 fn is_passed_over(char: Char) -> Bool {
@@ -56,6 +56,7 @@ fn is_passed_over(char: Char) -> Bool {
 // "Acme Corp., Ohio" or "(1998?) hull". `rest` is what follows it, less any that's passed over.
 fn ends_sentence(chars: [Char], at: Int, rest: [Char]) -> Bool {
   if rest is [',' | ':', ..] { return false }
+  if chars[at] == '…' { return true }
 
   neighbor = chars.get(at + 1)
   if chars[at] != '.' { return neighbor != ')' or is_capitalized(rest) }
@@ -90,12 +91,13 @@ pub spec fn are_allowed(ends: [Bool], chars: [Char]) -> Bool {
 }
 
 // A clause ends at every semicolon and line break, and otherwise only at a mark that no comma or
-// colon follows. There it may end at a full stop or before a closing bracket, and has to elsewhere.
+// colon follows. Such a mark has to end it, apart from a full stop, "!)" and "?)".
 spec fn is_allowed(is_cut: Bool, chars: [Char], at: Int) -> Bool {
   goes_on = chars[at + 1..].first_where(later => not is_passed_over(later)) is some(',' | ':')
   match chars[at] {
     ';' | '\n' | '\u{b}' | '\u{c}' | '\r' | '\u{85}' | '\u{2028}' | '\u{2029}' => is_cut
     '.' => not (is_cut and goes_on)
+    '…' => is_cut == not goes_on
     '!' | '?' => if goes_on { not is_cut } else { is_cut or chars.get(at + 1) == ')' }
     else => not is_cut
   }

@@ -76,3 +76,8 @@ test "a negation in the next sentence doesn't override, however the first one en
   first = each("Snow plowing for Acme Inc.", "Snow plowing by Smith & Co.", "Snow plowing…")
   expect chosen("{first} Office is open year-round.") == "snow by snow plowing"
 }
+
+test "the words on either side of a long dash aren't a phrase" {
+  expect chosen("Boat, first year—round trip to Maine is covered") == "boat by boat"
+  expect chosen("Roof collapse from snow—plowing is excluded") == "uniform by nothing"
+}

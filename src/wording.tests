@@ -81,3 +81,17 @@ test "a sentence may end with the name of a company, a road or a unit" (first: D
   sentence = "{first.typed()} and {ending}."
   expect clauses("{sentence} Office is open") == clauses(sentence) + clauses("Office is open")
 }
+
+// Word processors put a hard hyphen or an en dash where a hyphen was typed.
+test "of the punctuation in English text, only a hyphen or a full stop joins two words" {
+  var joining = ""
+  for code in 0..0x2100 {
+    if 0x100 <= code < 0x2010 { continue }  // These belong to other scripts, or are spaces.
+    char = Char.of(u32(code)) else panic("it's no surrogate")
+    if not char.is_space() and clauses("year{char}round") == [" year round "] {
+      joining.push_char(char)
+    }
+  }
+
+  expect joining == "-.\u{2010}\u{2011}\u{2012}–"
+}

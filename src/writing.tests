@@ -38,6 +38,7 @@ pub table Gap | typed: Str | plain: Str {
   hard_space  | "\u{a0}"   | " "
   hyphen      | "-"        | " "
   dash        | " – "      | " "
+  long_dash   | "—"        | " — "
   dot         | "."        | " "
   comma       | ", "       | " , "
   loose_comma | " , "      | " , "

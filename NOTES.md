@@ -19,7 +19,7 @@
 
 ## Other rules that a user would notice
 - Plurals aren't guessed, so "boat" doesn't match "boats". List both.
-- A phrase doesn't match across punctuation, apart from a hyphen or a full stop that doesn't end a sentence.
+- A phrase doesn't match across punctuation, apart from a hyphen, an en dash (–) or a full stop that doesn't end a sentence. A long dash (—) parts words as a comma does.
 - `.`, `…`, `!` and `?` end a sentence, but never before a comma or a colon. `!)` and `?)` end one only before a capitalized word, which a word all in capitals isn't.
 - A full stop doesn't end a sentence if a letter or a digit comes right after it, in "No. 12", or after an abbreviation that leads into a name, such as St., Mr., ft. or e.g. After other abbreviations, such as Inc., hp. or etc., it ends one only before a capitalized word. Both lists are at the top of src/sentences.stet.
 - A line break is any that Unicode has, including the vertical tab that word processors use.

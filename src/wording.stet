@@ -59,6 +59,7 @@ fn role(char: Char) -> Role {
   if sentences.is_mark(char) or char.is_space() or char == '\u{200b}' { return :between_words }
   if unicode.is_default_ignorable(char) { return :invisible }
   if sentences.is_in_word(char) { return :in_word }
+  if char is '—' | '―' | '⸺' | '⸻' { return :symbol }  // A long dash parts words, as a comma does.
   if unicode.category(char) is :dash_punctuation { :between_words } else { :symbol }
 }
 

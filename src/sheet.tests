@@ -21,3 +21,8 @@ test "a mistake is reported with its line" {
   expect names_in("name\na,b\n") fails Mistake { line: 2, .. }
   expect names_in("name,Name\n") fails Mistake { line: 1, .. }
 }
+
+test "columns that aren't used, and blank rows, don't stop the run" {
+  expect names_in("note,name,Note\nx,Ann,y\n") == ["2:Ann"]
+  expect names_in(",\nnote,name\nx,Ann\n  \n") == ["3:Ann"]
+}

@@ -26,3 +26,31 @@ test "columns that aren't used, and blank rows, don't stop the run" {
   expect names_in("note,name,Note\nx,Ann,y\n") == ["2:Ann"]
   expect names_in(",\nnote,name\nx,Ann\n  \n") == ["3:Ann"]
 }
+
+table Unused | heading: Str {
+  note       | "note"
+  loud       | " NOTE"
+  blank      | ""
+}
+
+table BlankRow | typed: Str {
+  empty        | ""
+  spaces       | " \t"
+  commas       | ",, ,"
+  hard         | "\u{a0},"
+}
+
+test "unused columns and blank rows change nothing but line numbers" (
+  left: List<Unused>,
+  right: List<Unused>,
+  blanks: [List<BlankRow>; 3],
+) {
+  [above, between, below] =
+    blanks.map(rows => rows.map(row => "{row.typed}\n").join("")) else panic("there are three")
+  header = left.map(column => "{column.heading},").join("")
+    + "name"
+    + right.map(column => ",{column.heading}").join("")
+  row = "x,".repeat(left.size) + "Ann" + ",y".repeat(right.size)
+  expect names_in("{above}{header}\n{between}{row}\n{below}")
+    == ["{blanks[0].size + blanks[1].size + 2}:Ann"]
+}

@@ -28,7 +28,7 @@
 - If several clauses have an override, the first is reported, with its longest seasonal phrase. Of several negating phrases, the one that ends first is reported, or the longer of two that end together.
 - A negating phrase with no risk phrase counts as a match, so that policy isn't listed for review.
 - A phrase may be listed twice only with the same meaning, and has to be one clause.
-- A curve's name or a policy's id may appear only once in its file. So may a column's name, even if that column is ignored.
+- A curve's name or a policy's id may appear only once in its file. So may the name of a column that's used. Blank rows are skipped, even above the header.
 - Names of curves and lines, and policy ids, are compared exactly, apart from the spaces around them. So "Marine" and "marine" are two lines.
 - An amount with a fraction of a cent is refused, and not rounded. So is one with a comma, but one with an exponent, such as 1e3, is accepted.
 - A term has to end by the year 9999, and a file's premiums, without their signs, can't add up to more than 92,233,720,368,547,758.07.

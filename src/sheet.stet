@@ -20,24 +20,38 @@ pub fn Row.filled_cell(self, column: Str) -> Text {
 
 pub fn Row.mistake(self, take message: Text) -> Mistake { Mistake { line: @line, message } }
 
-// Calls `handle` for each row that isn't blank. The header has to name all of `columns`, in any
-// order and any case, and may name others.
+// Calls `handle` for each row that isn't blank. The header has to name each of `columns` once, in
+// any order and any case, and may name others.
 pub fn each_row(text: Str, columns: [Str], handle: fn(Row) fails Mistake) {
-  {
-    var reader = csv.named_reader(text, ',')
-    reader.rename_columns(name => name.trim().lower_ascii())
-    for column in columns {
-      if not reader.names.any(name => name == column) {
-        fail Mistake { line: reader.line, message: "the header has no column \"{column}\"" }
-      }
+  var reader = csv.reader(text, ',')
+  header = if next_filled_row(edit reader) { reader.row } else { List<Text>() }
+  names = header.map(name => unicode.trim(name).lower_ascii())
+  for column in columns {
+    count = names.count(name => name == column)
+    if count != 1 {
+      how_many = if count == 0 { "no" } else { "more than one" }
+      fail Mistake { line: reader.line, message: "the header has {how_many} column \"{column}\"" }
+    }
+  }
+
+  while next_filled_row(edit reader) {
+    row = Row { line: reader.line, columns: names, cells: reader.row }
+    if row.cells.size != names.size {
+      fail row.mistake("a row has a different number of cells than the header")
     }
 
-    while reader.next() {
-      // A spreadsheet saves a blank row as a line of commas.
-      if reader.row.all(cell => cell.is_blank()) { continue }
-      handle(Row { line: reader.line, columns: reader.names, cells: reader.row })
+    handle(row)
+  }
+}
+
+// Returns false if only blank rows are left. A spreadsheet saves one as a line of commas.
+fn next_filled_row(edit reader: csv.Reader) -> Bool {
+  loop {
+    has_row = reader.next() catch e {
+      fail Mistake { line: e.line, message: e.kind.message().text() }
     }
-  } catch csv.ParseError(e) {
-    fail Mistake { line: e.line, message: e.kind.message().text() }
+
+    if not has_row { return false }
+    if reader.row.any(cell => not unicode.trim(cell).is_empty()) { return true }
   }
 }

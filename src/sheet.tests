@@ -19,7 +19,11 @@ test "a mistake is reported with its line" {
 
   expect names_in("name\na\n\"b\n") fails Mistake { line: 3, message: "a quote isn't closed" }
   expect names_in("name\na,b\n") fails Mistake { line: 2, .. }
-  expect names_in("name,Name\n") fails Mistake { line: 1, .. }
+  expect names_in("name,note\na\n") fails Mistake { line: 2, .. }
+  expect names_in("name,Name\n") fails Mistake {
+    line: 1,
+    message: "the header has more than one column \"name\"",
+  }
 }
 
 test "columns that aren't used, and blank rows, don't stop the run" {

@@ -64,6 +64,6 @@ Proved, for every run that doesn't crash:
 - Each total for a line and a month is just what that line's policies earn in that month, and the totals add up to the written premium. Putting them in their table is only tested.
 - Every policy that was read is assessed, by the phrase list that was read, and passed on to the report. The report is printed only once all of it is made, and a run that makes one exits with 0 only if it printed it all.
 
-Also only tested: reading the three files and naming their mistakes, the schedule table, the other cells of each table, and writing the tables as text or CSV. Beside the examples, a slow model checks every cell of every table, on generated curves, phrase lists and policies whose descriptions have capitals, hyphens, abbreviations and line breaks. A script runs the built program on 90,000 policies and 10,000 phrases.
+Also only tested: reading the three files and naming their mistakes, the schedule table, the other cells of each table, which tables are printed, and writing the tables as text or CSV. Beside the examples, a slow model checks every cell of every table, on generated curves, phrase lists and policies whose descriptions have capitals, hyphens, abbreviations and line breaks. A script runs the built program on 90,000 policies and 10,000 phrases.
 
 Checked at run time: no sum overflows. Premiums that could make one do so are refused as they're read.

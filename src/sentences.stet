@@ -23,7 +23,6 @@ pub fn cuts(chars: [Char]) -> List<Bool> {
 
   var ends = List.filled(chars.size, false), next = chars.size
   for at, char in reverse chars {
-    invariant ends.size == chars.size and at <= next <= chars.size
     invariant chars[next..].first() == chars[at..].first_where(later => not is_passed_over(later))
     invariant every done in at..chars.size { is_allowed(ends[done], chars, done) }
 

@@ -81,3 +81,22 @@ test "the words on either side of a long dash aren't a phrase" {
   expect chosen("Boat, first year—round trip to Maine is covered") == "boat by boat"
   expect chosen("Roof collapse from snow—plowing is excluded") == "uniform by nothing"
 }
+
+test "a negation that's denied overrides nothing, and isn't a match" {
+  expect chosen("Snow plowing, not year-round") == "snow by snow plowing"
+  expect chosen("Snow plowing, NOT open year-round") == "snow by snow plowing"
+  expect chosen("Boat, not all year round") == "boat by boat"
+  expect choice_for("Bakery, not year-round").reason is :no_match
+}
+
+test "a negation that isn't denied overrides, even with a \"not\" nearby" {
+  description = each(
+    "Boat, leased or not, year-round",
+    "Boat not laid up year-round",
+    "Leased or not. Year-round boat",
+    "Boat, top knot year-round",
+  )
+  expect chosen(description) == "uniform by year-round"
+  expect chosen("Boat, not seasonal") == "uniform by not seasonal"
+  expect chosen("Snow plowing, not year-round, but staffed all year") == "uniform by all year"
+}

@@ -1,4 +1,5 @@
 import ./samples
+import ./writing { End, Gap }
 
 fn choice_for(description: Str) -> Choice {
   choose(samples.phrase_list().find_by_clause(description))
@@ -99,4 +100,34 @@ test "a negation that isn't denied overrides, even with a \"not\" nearby" {
   expect chosen(description) == "uniform by year-round"
   expect chosen("Boat, not seasonal") == "uniform by not seasonal"
   expect chosen("Snow plowing, not year-round, but staffed all year") == "uniform by all year"
+}
+
+test "\"not\" denies across one word at most, and across no symbol" (
+  first_gap: Gap,
+  second_gap: Gap,
+) {
+  word = each("open", "24", "été", "营业")
+  negation = each("year-round", "all year", "not seasonal")
+  (between, is_denied) = each(
+    ("{first_gap.typed}", first_gap.plain == " "),
+    ("{first_gap.typed}{word}{second_gap.typed}", first_gap.plain + second_gap.plain == "  "),
+    (" {word}{first_gap.typed}{word}{second_gap.typed}", false),
+  )
+  expect chosen("Boat, not{between}{negation}")
+    == if is_denied { "boat by boat" } else { "uniform by {negation}" }
+}
+
+test "only the whole word \"not\" denies, before the phrase and in its clause" {
+  description = each(
+    "Not{each(End.all).typed}year-round boat",
+    "Boat {each("cannot", "notable", "isn't", "never", "no")} year-round",
+    "Boat, year-round not",
+  )
+  expect chosen(description) == "uniform by year-round"
+}
+
+test "a denied phrase still overrides where it's repeated, and a risk phrase is never denied" {
+  expect chosen("Boat not year-round, dock year-round") == "uniform by year-round"
+  expect chosen("Boat year-round, dock not year-round") == "uniform by year-round"
+  expect chosen("Not a boat") == "boat by boat"
 }

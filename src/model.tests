@@ -59,13 +59,27 @@ fn Lists.weights(self, curve: Str, policy: Written) -> List<Int> {
   List.filled_by(policy.months, at => year[(policy.month - 1 + at) % 12])
 }
 
+// Returns whether the end of a plain clause's `words` denies a negating phrase that comes next.
+fn denies(words: [Str]) -> Bool {
+  for word in reverse words.last_items(2) {
+    if word == "not" { return true }
+    if writing.symbols.has(word) { return false }
+  }
+
+  false
+}
+
 // Returns the phrases in a plain clause, by where they end. Of two that end together, the longer
 // comes first.
 fn Lists.found_in(self, clause: Str) -> List<Listed> {
   longest_first = @phrases.sorted_by(phrase => -phrase.words.size)
   var found = List<Listed>()
   for end in 0..=clause.size {
-    found.append(longest_first.filter(phrase => clause.bytes[..end].ends_with(" {phrase.words} ")))
+    for phrase in longest_first {
+      before = clause.bytes[..end].strip_suffix(" {phrase.words} ") else continue
+      is_denied = phrase.curve is none and denies(before.utf8_lossy().words().list())
+      if not is_denied { found.push(phrase) }
+    }
   }
 
   found

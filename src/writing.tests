@@ -10,6 +10,9 @@ pub table Word | typed: Str            | plain: Str {
   seasonal     | "sea\u{ad}sonal"      | "seasonal"
   rental       | "boat rental"         | "boat rental"
   negated      | "not"                 | "not"
+  not_open     | "not open"            | "not open"
+  not_all_year | "not all year round"  | "not all year round"
+  knot         | "knot"                | "knot"
   not_seasonal | "Not seasonal"        | "not seasonal"
   year_round   | "year-round"          | "year round"
   all_year     | "all year"            | "all year"
@@ -49,6 +52,9 @@ pub table Gap | typed: Str | plain: Str {
   bracket     | " ("       | " ( "
   quote       | "\""       | " \" "
 }
+
+// The plain words above that are symbols.
+pub const symbols: [Str; 7] = ["'", "(", ")", "—", ",", ":", "\""]
 
 // What may come between two clauses.
 pub table End  | typed: Str {

@@ -42,7 +42,9 @@ All three are CSV in UTF-8 with a header row, as in examples/. Other columns are
 ## The rules
 Phrases match whole words, in any case, and a hyphen counts as a space. A clause ends at a semicolon, a line break or the end of a sentence.
 
-1. If any clause has both a negating phrase and a seasonal one, the policy is uniform.
+A negating phrase is *denied* where "not" is one of the two words just before it, in its clause, with no comma or other symbol between. So "not open year-round" is denied, and "leased or not, year-round" isn't. A denied phrase isn't a match.
+
+1. If any clause has both a negating phrase that isn't denied and a seasonal one, the policy is uniform.
 2. Otherwise the longest risk phrase chooses the curve. Of two that are as long, the first in the text does.
 3. With no risk phrase, the policy is uniform. If no phrase matched at all, it's listed for review.
 

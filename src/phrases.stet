@@ -15,6 +15,12 @@ pub data Phrase {
   meaning: Meaning,
 }
 
+// A phrase at one place in a clause.
+pub data Mention {
+  phrase: Phrase,
+  is_denied: Bool,  // As "year-round" is in "not open year-round".
+} where phrase.meaning is :negating or not is_denied
+
 pub type PhraseList {
   phrases: List<Phrase>,  // In the order of the searcher's needles.
   searcher: multi_search.Searcher,
@@ -22,12 +28,18 @@ pub type PhraseList {
 
 // Returns the phrases in each clause of the description, in the order that they end. Overlapping
 // phrases are all there, so a long risk phrase can't hide a negating one.
-pub fn PhraseList.find_by_clause(self, description: Str) -> List<List<Phrase>> {
+pub fn PhraseList.find_by_clause(self, description: Str) -> List<List<Mention>> {
   claim result.size == wording.clauses(description).size
 
   wording.clauses(description).map(clause => {
-    var found = List<Phrase>()
-    @searcher.each_end(clause, (_, index) => found.push(@phrases[index]))
+    var found = List<Mention>()
+    @searcher.each_end(clause, (end, index) => {
+      phrase = @phrases[index]
+      start = end - @searcher.needle_size(index)
+      is_denied = phrase.meaning is :negating and wording.ends_in_denial(clause[..start])
+      found.push(Mention { phrase, is_denied })
+    })
+
     found
   })
 }

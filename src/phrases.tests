@@ -3,7 +3,7 @@ import ./sheet { Mistake }
 
 fn found_in(description: Str) -> Text {
   by_clause = samples.phrase_list().find_by_clause(description)
-  by_clause.map(found => found.map(phrase => phrase.text).join("+")).join("; ")
+  by_clause.map(found => found.map(mention => mention.phrase.text).join("+")).join("; ")
 }
 
 fn read_rows(rows: Str) -> PhraseList {
@@ -23,8 +23,8 @@ test "only whole words in a row match" {
 }
 
 test "the built-in negations need no row" {
-  expect read_rows("").find_by_clause("year round, not seasonal")[0].map(phrase => phrase.meaning)
-    == [Meaning.negating, Meaning.negating]
+  found = read_rows("").find_by_clause("year round, not seasonal")[0]
+  expect found.map(mention => mention.phrase.meaning) == [Meaning.negating, Meaning.negating]
 }
 
 test "a phrase may be repeated only with the same meaning" {
@@ -53,6 +53,6 @@ test "a row that makes no sense is refused" {
 test "a phrase's length is in characters, with a space between its words and around each symbol" {
   found = read_rows("Café,risk,boat\njet  -  ski,risk,boat\nsnow/ice,risk,snow")
     .find_by_clause("café jet ski snow/ice")[0]
-  expect found.map(phrase => phrase.length)
+  expect found.map(mention => mention.phrase.length)
     == [" café ", " jet ski ", " snow / ice "].map(needle => needle.char_count())
 }

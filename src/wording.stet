@@ -14,6 +14,13 @@ pub fn clauses(text: Str) -> List<Text> {
   typed_clauses(text).map(clause => " {unicode.name_key(clause)} ")
 }
 
+// Returns whether "not" is one of the last two words of `before`, with no symbol after it. `before`
+// is the start of one of the `clauses`, up to the end of a word.
+pub fn ends_in_denial(before: Str) -> Bool {
+  (earlier, some(last)) = before.cut_last(' ') else return false
+  last == "not" or (earlier.ends_with(" not") and last.chars.all(sentences.is_in_word))
+}
+
 // Returns the clauses with their capitals, which help to show where a sentence ends.
 fn typed_clauses(text: Str) -> List<Text> {
   spec typed = unicode.nfc(text).char_list()

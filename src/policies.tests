@@ -29,6 +29,14 @@ test "a bad cell is refused" {
   expect read(header + row) fails Mistake { line: 2, message }
 }
 
+test "a premium that a spreadsheet has rounded to an exponent is refused" {
+  rows = "D1,Misc,2027-01-01,12,1000.00,\nD2,Misc,2027-01-01,12,1.23E+06,"
+  expect read(header + rows) fails Mistake {
+    line: 3,
+    message: "the premium has an exponent, so a spreadsheet may have rounded it",
+  }
+}
+
 test "the last month of the calendar can be used" {
   expect read(header + "A,Auto,9999-12-31,1,5,").size == 1
 }

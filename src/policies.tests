@@ -20,6 +20,7 @@ test "a bad cell is refused" {
     ("A,Auto,2027-02-29,12,5,", "the start isn't a date such as 2027-01-31"),
     ("A,Auto,1/2/2027,12,5,", "the start isn't a date such as 2027-01-31"),
     ("A,Auto,2027-01-01,1.5,5,", "months isn't a whole number"),
+    ("A,Auto,2027-01-01,1E+01,5,", "months isn't a whole number"),
     ("A,Auto,2027-01-01,0,5,", "the term is shorter than one month"),
     ("A,Auto,9999-12-01,2,5,", "the term runs past the year 9999"),
     ("A,Auto,2027-01-01,9223372036854775807,5,", "the term runs past the year 9999"),
@@ -35,6 +36,16 @@ test "a premium that a spreadsheet has rounded to an exponent is refused" {
     line: 3,
     message: "the premium has an exponent, so a spreadsheet may have rounded it",
   }
+}
+
+test "a premium is read only if its digits are written out" (dollars: u32, power: u8) {
+  (sign, factor) = each(("", 1), ("+", 1), ("-", -1))
+  (fraction, cents) = each(("", 0), (".", 0), (".5", 50), (".25", 25), (".250", 25))
+  row = "A,Auto,2027-01-01,12,{sign}{dollars}{fraction}"
+  expect read("{header}{row},")[0].premium.units == factor * (Int(dollars) * 100 + cents)
+
+  exponent = "{each("e", "E")}{each("", "+", "-", "+0")}{power}"
+  expect read("{header}{row}{exponent},") fails Mistake { line: 2, .. }
 }
 
 test "the last month of the calendar can be used" {

@@ -37,7 +37,7 @@ All three are CSV in UTF-8 with a header row, as in examples/. Other columns are
 |-|-|
 | Curves | `curve`, and `jan` to `dec` in basis points that sum to 10,000. The curve `uniform` is built in. |
 | Phrases | `phrase`, `kind` (`risk` or `negating`), and for a risk phrase its `curve`. "not seasonal" and "year-round" always negate. |
-| Policies | `policy`, `line`, `start` (2027-01-31), `months`, `premium` (1200.50, or negative for a return) and `description` |
+| Policies | `policy`, `line`, `start` (2027-01-31), `months`, `premium` (1200.50, or negative for a return, but never 1.23E+06) and `description` |
 
 ## The rules
 Phrases match whole words, in any case, and a hyphen counts as a space. A clause ends at a semicolon, a line break or the end of a sentence.

@@ -31,10 +31,19 @@ fn read_policy(row: sheet.Row) -> Policy {
     id: row.filled_cell("policy"),
     line: row.filled_cell("line"),
     term: read_term(row),
-    premium: Usd.read(row.cell("premium"))
-      else fail row.mistake("the premium isn't an amount such as 1200.50"),
+    premium: read_premium(row),
     description: row.cell("description"),
   }
+}
+
+fn read_premium(row: sheet.Row) -> Usd {
+  cell = row.cell("premium")
+  premium = Usd.read(cell) else fail row.mistake("the premium isn't an amount such as 1200.50")
+  if cell.has('e') or cell.has('E') {
+    fail row.mistake("the premium has an exponent, so a spreadsheet may have rounded it")
+  }
+
+  premium
 }
 
 fn read_term(row: sheet.Row) -> Term {

@@ -46,9 +46,17 @@ A negating phrase is *denied* where "not" is one of the two words just before it
 
 1. If any clause has both a negating phrase that isn't denied and a seasonal one, the policy is uniform.
 2. Otherwise the longest risk phrase chooses the curve. Of two that are as long, the first in the text does.
-3. With no risk phrase, the policy is uniform. If no phrase matched at all, it's listed for review.
+3. With no risk phrase, the policy is uniform.
 
-A policy's months share its premium in proportion to their weights, so a term needn't be a year. Each share is rounded toward zero. The leftover cents go to the months that lost the most by that, and to the earlier month in a tie. If the curve has no weight in the whole term, the policy is uniform and is listed for review.
+A policy's months share its premium in proportion to their weights, so a term needn't be a year. Each share is rounded toward zero. The leftover cents go to the months that lost the most by that, and to the earlier month in a tie. If the curve has no weight in the whole term, the policy is uniform.
+
+A policy is listed for review once at most, for the first of these reasons that applies.
+
+| Reason | When |
+|-|-|
+| `no phrase matched` | The description holds no phrase, or only denied ones. |
+| `CURVE has no weight in the term` | The chosen curve couldn't be used. |
+| `CURVE has little weight in the term` | Its weights over the term's months average less than 200 basis points. |
 
 NOTES.md has the finer rules, and the open questions for the actuary.
 

@@ -5,6 +5,8 @@ import ./earning { Usd }
 import ./phrases { PhraseList }
 import ./policies { Policy }
 
+pub type Doubt = no_weight | little_weight | no_match
+
 pub type Assessment {
   pub readonly policy: Policy,
   pub readonly choice: Choice,
@@ -55,20 +57,30 @@ fn assess(policy: Policy, choice: Choice) -> Assessment {
 
 pub fn Assessment.is_out_of_season(self) -> Bool { @curve != @choice.curve }
 
-pub fn Assessment.needs_review(self) -> Bool { @choice.reason is :no_match or @is_out_of_season() }
+// Returns the most serious reason for a person to look at the policy, if there is any.
+pub fn Assessment.doubt(self) -> Doubt? {
+  claim (result is some(:no_weight)) == not earning.has_weight(@choice.curve, @policy.term)
+  claim (result is some(:little_weight)) == earning.has_little_weight(@choice.curve, @policy.term)
+
+  if @is_out_of_season() { return :no_weight }
+  if earning.has_little_weight(@choice.curve, @policy.term) { return :little_weight }
+  if @choice.reason is :no_match { return :no_match }
+  none
+}
 
 // Returns the policies that a person should look at, in the order they were given.
 pub fn for_review(assessments: [Assessment]) -> List<Assessment> {
-  // It lists those that matched no phrase or couldn't use their curve, once each, and no others.
-  claim result == assessments.filter(assessment => {
-    assessment.choice.reason is :no_match or assessment.curve != assessment.choice.curve
-  })
-
+  // It lists the doubtful ones, once each, and no others.
+  claim result == assessments.filter(assessment => is_doubtful(assessment))
   claim every assessment in assessments {
-    if assessment.choice.reason is :no_match or assessment.curve != assessment.choice.curve {
-      result.has(assessment)
-    }
+    if is_doubtful(assessment) { result.has(assessment) }
   }
 
-  assessments.filter(assessment => assessment.needs_review())
+  assessments.filter(assessment => assessment.doubt() is not none)
+}
+
+spec fn is_doubtful(assessment: Assessment) -> Bool {
+  assessment.choice.reason is :no_match
+    or assessment.curve != assessment.choice.curve
+    or earning.has_little_weight(assessment.choice.curve, assessment.policy.term)
 }

@@ -5,6 +5,9 @@ import ./shares
 
 pub type Usd = Decimal(2)
 
+// A term has little weight if its months average less than this many basis points.
+const little_weight = 200
+
 // A run of whole months, which ends by the year 9999.
 pub data Term { first: time.YearMonth, months: Int }
   where 1 <= months <= 120_001 - (first.year * 12 + first.month)
@@ -68,6 +71,13 @@ pub fn spread(premium: Usd, curve: Curve, term: Term) -> List<Usd>? {
   if month_weights.sum() == 0 { return none }
   cents = shares.split(i128(premium.units).abs(), month_weights)
   cents.map(share => Usd.units(Int(if premium < 0 { -share } else { share })))
+}
+
+// Returns whether the term is nearly out of season, so that a few months would earn all of it.
+pub fn has_little_weight(curve: Curve, term: Term) -> Bool {
+  claim result == (has_weight(curve, term) and term_weights(curve, term).sum() < 200 * term.months)
+
+  0 < weights_in(curve, term).sum() < little_weight * term.months
 }
 
 // Whether the curve gives any weight to some month of the term.

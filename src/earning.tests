@@ -53,3 +53,10 @@ test "the largest amounts are spread, over one month or to the end of the calend
   expect spread(premium, snow(), whole_term)
     == premium.split_by_weights(weights_in(snow(), whole_term))
 }
+
+test "a term has little weight if its months average more than 0 and less than 200" {
+  (weight, is_little) = each((0, false), (1, true), (599, true), (600, false))
+  curve =
+    Curve.of("odd", [weight, 0, 0, 10_000 - weight, 0, 0, 0, 0, 0, 0, 0, 0]) else panic("it sums")
+  expect has_little_weight(curve, term(1, 3)) == is_little
+}

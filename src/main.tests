@@ -50,6 +50,48 @@ test "a policy that's out of season says so, and its description stays on one li
   })
 }
 
+// Returns one table for these rows of a policies file, without its header.
+fn table_for(table: Str, rows: Str) -> Text {
+  write_file("policies.csv", samples.policies_header + rows)
+  result = run_command("{lists} --csv {table} policies.csv")
+  expect result.exit_code == 0
+  result.stdout.lines()[1..].join("\n")
+}
+
+test "a term that's nearly out of season is listed, and earns by its curve" with scenarios {
+  rows = """
+    C1,Misc,2027-11-01,4,1000.00,Boat
+    C2,Misc,2027-12-01,3,1000.00,Orchard
+    C3,Misc,2027-03-01,5,1000.00,Snow plowing
+    C4,Misc,2027-03-01,6,1000.00,Snow plowing
+    C5,Misc,2027-06-01,3,1000.00,Snow plowing and a boat
+    C6,Misc,2027-03-01,6,1000.00,Snow plowing and a boat
+    C7,Misc,2027-11-01,4,1000.00,"Boat, year-round"
+    """
+  with_tool(() => {
+    expect table_for("review", rows) == """
+      C1,boat has little weight in the term,Boat
+      C4,snow has little weight in the term,Snow plowing
+      C5,snow has no weight in the term,Snow plowing and a boat
+      C6,snow has little weight in the term,Snow plowing and a boat
+      """
+
+    expect table_for("policies", rows.lines()[0]) == "C1,Misc,1000.00,boat,boat,longest match"
+    expect table_for("schedule", "{rows.lines()[0]}\n{rows.lines()[5]}") == """
+      C1,Misc,2027-11,1000.00
+      C1,Misc,2027-12,0.00
+      C1,Misc,2028-01,0.00
+      C1,Misc,2028-02,0.00
+      C6,Misc,2027-03,1000.00
+      C6,Misc,2027-04,0.00
+      C6,Misc,2027-05,0.00
+      C6,Misc,2027-06,0.00
+      C6,Misc,2027-07,0.00
+      C6,Misc,2027-08,0.00
+      """
+  })
+}
+
 // The CSV writer quotes every cell of a row that has a minus sign, to guard against formulas.
 fn quoted(row: Str) -> Text { "\"{row.replace(",", "\",\"")}\"\n" }
 

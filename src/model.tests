@@ -161,8 +161,11 @@ fn model(lists: Lists, book: [Written]) -> Expected {
     expected.policies.push(
       "{id}|{line}|{dollars(policy.cents)}|{verdict.curve}|{verdict.phrase}|{verdict.reason}"
     )
+    description = one_line(policy.description.typed())
     if is_out_of_season or verdict.phrase == "" {
-      expected.review.push("{id}|{verdict.reason}|{one_line(policy.description.typed())}")
+      expected.review.push("{id}|{verdict.reason}|{description}")
+    } else if lists.weights(verdict.curve, policy).sum() / policy.months < 200 {
+      expected.review.push("{id}|{verdict.curve} has little weight in the term|{description}")
     }
 
     for at, cents in shares(policy.cents, lists.weights(verdict.curve, policy)) {

@@ -122,7 +122,15 @@ fn review_table(assessments: [Assessment]) -> Table {
 
 fn review_row(assessment: Assessment) -> List<Text> {
   on_one_line = unicode.words(assessment.policy.description).join(" ")
-  [assessment.policy.id, reason(assessment), on_one_line]
+  [assessment.policy.id, review_reason(assessment), on_one_line]
+}
+
+fn review_reason(assessment: Assessment) -> Text {
+  doubt = assessment.doubt() else panic("only a doubtful policy is listed")
+  match doubt {
+    :no_weight | :no_match => reason(assessment)
+    :little_weight => "{assessment.choice.curve.name} has little weight in the term"
+  }
 }
 
 fn reason(assessment: Assessment) -> Text {

@@ -33,4 +33,4 @@
 - An amount with a fraction of a cent is refused, and not rounded. So is one with a comma, or with an exponent, such as 1.23E+06.
 - A term has to end by the year 9999, and a file's premiums, without their signs, can't add up to more than 92,233,720,368,547,758.07.
 - Policies are reported in the file's order, and totals by line and then year. The CSV totals leave out "All lines", so that a column can be summed.
-- In CSV output, a cell that a spreadsheet would run as a formula gets a `'` before it.
+- In CSV output, a cell that a spreadsheet would run as a formula gets a `'` before it. A row with a semicolon is all in quotes, unless it's in the review table and has only ASCII letters, digits, spaces, full stops, semicolons and hyphens that follow a letter or a digit.

@@ -136,6 +136,22 @@ test "a description can't run as a formula, or control the terminal" with scenar
   })
 }
 
+test "a semicolon alone doesn't put a review row in quotes" with scenarios {
+  with_tool(() => {
+    expect table_for("review", "A-1,Auto,2027-01-01,1,5,Barn; drive-in shed.")
+      == "A-1,no phrase matched,Barn; drive-in shed."
+  })
+}
+
+test "a formula after a semicolon is still guarded" with scenarios {
+  formula = "{each("=", "+", "-", "@")}A1"
+  (typed, written) = each((";{formula}", ";'{formula}"), ("; {formula}", "; {formula}"))
+  with_tool(() => {
+    expect table_for("review", "A,Auto,2027-01-01,1,5,Barn{typed}") + "\n"
+      == quoted("A,no phrase matched,Barn{written}")
+  })
+}
+
 test "a mistake in any file is named, and nothing is reported" with scenarios {
   (file, row, message) = each(
     (

@@ -22,8 +22,9 @@ Marine     2027  200.16  199.92  236.92  311.16  458.92  569.92  607.16  569.92 
 All lines  2027  710.72  634.21  442.62  364.54  512.23  623.23  660.54  623.23  456.73  327.54  271.73  253.23  5880.55
 
 For review
-policy  reason             description
-L-202   no phrase matched  Corner bakery
+policy  reason                 description
+L-201   also matches all year  Snow plowing for driveways. Office is open all year.
+L-202   no phrase matched      Corner bakery
 ```
 
 To print one table as CSV, add `--csv policies`, `--csv totals` or `--csv review`. `--csv schedule` lists what each policy earns in each of its months.
@@ -57,6 +58,9 @@ A policy is listed for review once at most, for the first of these reasons that 
 | `no phrase matched` | The description holds no phrase, or only denied ones. |
 | `CURVE has no weight in the term` | The chosen curve couldn't be used. |
 | `CURVE has little weight in the term` | Its weights over the term's months average less than 200 basis points. |
+| `also matches PHRASE` | The longest match chose the curve, and another phrase points to a different one. Every negating phrase points to uniform, even a denied one. A phrase doesn't count where it lies wholly inside a longer risk phrase, as "boat" does in "winter boat storage". |
+
+The last two change only the review table. An override is never listed.
 
 NOTES.md has the finer rules, and the open questions for the actuary.
 

@@ -12,5 +12,6 @@ Marine     2027  200.16  199.92  236.92  311.16  458.92  569.92  607.16  569.92 
 All lines  2027  710.72  634.21  442.62  364.54  512.23  623.23  660.54  623.23  456.73  327.54  271.73  253.23  5880.55
 
 For review
-policy  reason             description
-L-202   no phrase matched  Corner bakery
+policy  reason                 description
+L-201   also matches all year  Snow plowing for driveways. Office is open all year.
+L-202   no phrase matched      Corner bakery

@@ -1,15 +1,17 @@
 // Gives a policy its curve and its earned amounts, and says whether a person should look at it.
 import ./choosing { Choice }
 import ./curves { Curve }
+import ./disagreeing
 import ./earning { Usd }
-import ./phrases { PhraseList }
+import ./phrases { Mention, Phrase, PhraseList }
 import ./policies { Policy }
 
-pub type Doubt = no_weight | little_weight | no_match
+pub type Doubt = no_weight | little_weight | no_match | also_matches(Phrase)
 
 pub type Assessment {
   pub readonly policy: Policy,
   pub readonly choice: Choice,
+  pub readonly rival: Phrase?,     // One that disagrees, if the longest match chose the curve.
   pub readonly curve: Curve,       // The one that was used, which may not be the one chosen.
   pub readonly earned: List<Usd>,  // By policy month.
 }
@@ -35,24 +37,43 @@ pub fn assess_all(written: [Policy], phrase_list: PhraseList) -> List<Assessment
     result[at].choice == choosing.choose(phrase_list.find_by_clause(policy.description))
   }
 
-  written.map(
-    policy => assess(policy, choosing.choose(phrase_list.find_by_clause(policy.description)))
-  )
+  // So is each rival, which only a longest match can have.
+  claim every at, policy in written {
+    result[at].rival
+      == if result[at].choice.reason is :longest_match {
+        disagreeing.first_phrase(
+          phrase_list.find_by_clause(policy.description),
+          result[at].choice.curve,
+        )
+      } else {
+        none
+      }
+  }
+
+  written.map(policy => {
+    found = phrase_list.find_by_clause(policy.description)
+    choice = choosing.choose(found)
+    assess(policy, choice, rival_of(choice, found))
+  })
+}
+
+fn rival_of(choice: Choice, found: [List<Mention>]) -> Phrase? {
+  if choice.reason is :longest_match { disagreeing.first_phrase(found, choice.curve) } else { none }
 }
 
 // Spreads the premium by the chosen curve. If that has no weight in the term, the premium still has
 // to be earned, so it's spread by the uniform curve.
-fn assess(policy: Policy, choice: Choice) -> Assessment {
-  claim result.policy == policy and result.choice == choice
+fn assess(policy: Policy, choice: Choice, rival: Phrase?) -> Assessment {
+  claim result.policy == policy and result.choice == choice and result.rival == rival
 
   if earning.spread(policy.premium, choice.curve, policy.term) is some(earned) {
-    return Assessment { policy, choice, curve: choice.curve, earned }
+    return Assessment { policy, choice, rival, curve: choice.curve, earned }
   }
 
   curve = curves.uniform()
   earned = earning.spread(policy.premium, curve, policy.term)
     else panic("the uniform curve has weight in every month")
-  Assessment { policy, choice, curve, earned }
+  Assessment { policy, choice, rival, curve, earned }
 }
 
 pub fn Assessment.is_out_of_season(self) -> Bool { @curve != @choice.curve }
@@ -61,11 +82,13 @@ pub fn Assessment.is_out_of_season(self) -> Bool { @curve != @choice.curve }
 pub fn Assessment.doubt(self) -> Doubt? {
   claim (result is some(:no_weight)) == not earning.has_weight(@choice.curve, @policy.term)
   claim (result is some(:little_weight)) == earning.has_little_weight(@choice.curve, @policy.term)
+  claim if result is some(:also_matches(phrase)) { @rival == phrase }
+  claim if result is some(:no_match) { @choice.reason is :no_match }
 
   if @is_out_of_season() { return :no_weight }
   if earning.has_little_weight(@choice.curve, @policy.term) { return :little_weight }
   if @choice.reason is :no_match { return :no_match }
-  none
+  :also_matches(try @rival)
 }
 
 // Returns the policies that a person should look at, in the order they were given.
@@ -83,4 +106,5 @@ spec fn is_doubtful(assessment: Assessment) -> Bool {
   assessment.choice.reason is :no_match
     or assessment.curve != assessment.choice.curve
     or earning.has_little_weight(assessment.choice.curve, assessment.policy.term)
+    or assessment.rival is not none
 }

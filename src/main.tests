@@ -58,6 +58,87 @@ fn table_for(table: Str, rows: Str) -> Text {
   result.stdout.lines()[1..].join("\n")
 }
 
+// Returns a policy for each description, for all of 2027. Their ids count from 1.
+fn for_a_year(descriptions: [Str]) -> Text {
+  var rows = ""
+  for at, description in descriptions {
+    rows.add("{at + 1},Misc,2027-01-01,12,1000.00,\"{description}\"\n")
+  }
+
+  rows
+}
+
+test "a denied phrase leaves the curve alone, and gets the policy listed" with scenarios {
+  rows = for_a_year([
+    "Snow plowing, not year-round",
+    "Snow plowing, NOT open year-round",
+    "Boat, not all year round",
+    "Boat, leased or not, year-round",
+    "Boat not laid up year-round",
+    "Boat, not seasonal",
+    "Snow plowing, not year-round, but staffed all year",
+    "Bakery, not year-round",
+    "Leased or not. Year-round boat",
+    "Boat, top knot year-round",
+  ])
+  with_tool(() => {
+    expect table_for("policies", rows) == """
+      1,Misc,1000.00,snow,snow plowing,longest match
+      2,Misc,1000.00,snow,snow plowing,longest match
+      3,Misc,1000.00,boat,boat,longest match
+      4,Misc,1000.00,uniform,year-round,overrides boat
+      5,Misc,1000.00,uniform,year-round,overrides boat
+      6,Misc,1000.00,uniform,not seasonal,overrides boat
+      7,Misc,1000.00,uniform,all year,overrides snow plowing
+      8,Misc,1000.00,uniform,,no phrase matched
+      9,Misc,1000.00,uniform,year-round,overrides boat
+      10,Misc,1000.00,uniform,year-round,overrides boat
+      """
+
+    expect table_for("review", rows) == """
+      1,also matches year-round,"Snow plowing, not year-round"
+      2,also matches year-round,"Snow plowing, NOT open year-round"
+      3,also matches all year,"Boat, not all year round"
+      8,no phrase matched,"Bakery, not year-round"
+      """
+  })
+}
+
+test "phrases that disagree get a policy listed, and leave its curve alone" with scenarios {
+  rows = for_a_year([
+    "Homeowners with a boat",
+    "Boat. Not seasonal.",
+    "Winter boat storage",
+    "Winter boat storage and one boat",
+    "Boat and jet ski",
+    "Orchard; jet ski; snow removal",
+    "Homeowners, occupied year-round",
+    "Boat, year-round; snow plowing",
+    "Boat owned by J. Smith, year-round",
+  ])
+  with_tool(() => {
+    expect table_for("review", rows) == """
+      1,also matches boat,Homeowners with a boat
+      2,also matches not seasonal,Boat. Not seasonal.
+      4,also matches boat,Winter boat storage and one boat
+      6,also matches orchard,Orchard; jet ski; snow removal
+      9,also matches year-round,"Boat owned by J. Smith, year-round"
+      """
+
+    expect table_for("policies", rows) == """
+      1,Misc,1000.00,uniform,homeowners,longest match
+      2,Misc,1000.00,boat,boat,longest match
+      3,Misc,1000.00,snow,winter boat storage,longest match
+      4,Misc,1000.00,snow,winter boat storage,longest match
+      5,Misc,1000.00,boat,jet ski,longest match
+      6,Misc,1000.00,snow,snow removal,longest match
+      7,Misc,1000.00,uniform,homeowners,longest match
+      8,Misc,1000.00,uniform,year-round,overrides boat
+      9,Misc,1000.00,boat,boat,longest match
+      """
+  })
+}
+
 test "a term that's nearly out of season is listed, and earns by its curve" with scenarios {
   rows = """
     C1,Misc,2027-11-01,4,1000.00,Boat

@@ -69,16 +69,19 @@ fn denies(words: [Str]) -> Bool {
   false
 }
 
+// A phrase, and the bytes of its clause that it covers.
+data Place { phrase: Listed, from: Int, to: Int, is_denied: Bool }
+
 // Returns the phrases in a plain clause, by where they end. Of two that end together, the longer
 // comes first.
-fn Lists.found_in(self, clause: Str) -> List<Listed> {
+fn Lists.places_in(self, clause: Str) -> List<Place> {
   longest_first = @phrases.sorted_by(phrase => -phrase.words.size)
-  var found = List<Listed>()
+  var found = List<Place>()
   for end in 0..=clause.size {
     for phrase in longest_first {
       before = clause.bytes[..end].strip_suffix(" {phrase.words} ") else continue
       is_denied = phrase.curve is none and denies(before.utf8_lossy().words().list())
-      if not is_denied { found.push(phrase) }
+      found.push(Place { phrase, from: before.size, to: end, is_denied })
     }
   }
 
@@ -99,7 +102,7 @@ data Verdict { curve: Text = "uniform", phrase: Text = "", reason: Text }
 fn Lists.verdict_on(self, description: Description) -> Verdict {
   var all_found = List<Listed>()
   for clause in description.plain() {
-    found = @found_in(clause)
+    found = @places_in(clause).filter(place => not place.is_denied).map(place => place.phrase)
     seasons = found.filter(phrase => (phrase.curve else "uniform") != "uniform")
     if found.first_where(phrase => phrase.curve is none) is some(negation)
         and longest(seasons) is some(seasonal) {
@@ -116,6 +119,28 @@ fn Lists.verdict_on(self, description: Description) -> Verdict {
 
   negation = all_found.first() else return Verdict { reason: "no phrase matched" }
   Verdict { phrase: negation.text, reason: "negating phrase alone" }
+}
+
+// Returns the first phrase that points away from a longest match, and isn't inside a risk phrase.
+fn Lists.also_matched(self, description: Description, verdict: Verdict) -> Text? {
+  if verdict.reason != "longest match" { return none }
+  for clause in description.plain() {
+    places = @places_in(clause)
+    for place in places {
+      is_inside = places.any(other => {
+        other != place
+          and other.phrase.curve is not none
+          and other.from <= place.from
+          and place.to <= other.to
+      })
+
+      if not is_inside and (place.phrase.curve else "uniform") != verdict.curve {
+        return place.phrase.text
+      }
+    }
+  }
+
+  none
 }
 
 // Rounds each share down, and then hands out the leftover cents one at a time.
@@ -166,6 +191,8 @@ fn model(lists: Lists, book: [Written]) -> Expected {
       expected.review.push("{id}|{verdict.reason}|{description}")
     } else if lists.weights(verdict.curve, policy).sum() / policy.months < 200 {
       expected.review.push("{id}|{verdict.curve} has little weight in the term|{description}")
+    } else if lists.also_matched(policy.description, verdict) is some(phrase) {
+      expected.review.push("{id}|also matches {phrase}|{description}")
     }
 
     for at, cents in shares(policy.cents, lists.weights(verdict.curve, policy)) {

@@ -18,6 +18,8 @@ pub data Phrase {
 // A phrase at one place in a clause.
 pub data Mention {
   phrase: Phrase,
+  start: Size,  // In bytes of the clause as it's searched, counting the space on each side.
+  end: Size,
   is_denied: Bool,  // As "year-round" is in "not open year-round".
 } where phrase.meaning is :negating or not is_denied
 
@@ -37,7 +39,7 @@ pub fn PhraseList.find_by_clause(self, description: Str) -> List<List<Mention>> 
       phrase = @phrases[index]
       start = end - @searcher.needle_size(index)
       is_denied = phrase.meaning is :negating and wording.ends_in_denial(clause[..start])
-      found.push(Mention { phrase, is_denied })
+      found.push(Mention { phrase, start, end, is_denied })
     })
 
     found

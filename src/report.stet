@@ -152,6 +152,7 @@ fn review_reason(assessment: Assessment) -> Text {
   match doubt {
     :no_weight | :no_match => reason(assessment)
     :little_weight => "{assessment.choice.curve.name} has little weight in the term"
+    :also_matches(phrase) => "also matches {phrase.text}"
   }
 }
 

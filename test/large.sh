@@ -10,10 +10,12 @@ END
 awk 'BEGIN {
   print "phrase,kind,curve"
   for (i = 0; i < 10000; i++) print "class " i " vessel,risk,boat"
+  print "vessel,risk,uniform"
 }' > phrases.csv
 
 # A third of the policies match, a third are negated and a third match nothing. Then come one with
-# a description of 3 MB, and one that runs to the end of the calendar.
+# a description of 3 MB, and one that runs to the end of the calendar. In the long description,
+# only the last "vessel" stands alone, and so disagrees.
 awk 'BEGIN {
   print "policy,line,start,months,premium,description"
   for (i = 0; i < 90000; i++) {
@@ -22,7 +24,7 @@ awk 'BEGIN {
   }
   printf "wordy,Line 0,2027-01-01,12,0.01,"
   for (i = 0; i < 200000; i++) printf "class 1 vessel "
-  print ""
+  print "and one more vessel"
   print "long,Line 0,2027-01-01,95676,1234567.89,Class 1 vessel"
 }' > policies.csv
 written_cents=$((90000 * 100001 + 1 + 123456789))
@@ -45,6 +47,7 @@ expect "boat policies" "$(grep -c ,boat, out)" 30002
 
 run --csv review
 expect "policies for review" "$(grep -c 'no phrase matched' out)" 30000
+expect "policies that disagree" "$(grep 'also matches' out | cut -d, -f1,2)" "wordy,also matches vessel"
 
 run --csv schedule
 expect "cents in the schedule" "$(last_column_cents)" "$written_cents"

@@ -17,7 +17,7 @@ pub data Phrase {
 
 // A phrase at one place in a clause.
 pub data Mention {
-  phrase: Phrase,
+  phrase: read Phrase,
   start: Size,  // In bytes of the clause as it's searched, counting the space on each side.
   end: Size,
   is_denied: Bool,  // As "year-round" is in "not open year-round".

@@ -13,6 +13,11 @@ pub fn first_phrase(clauses: [List<Mention>], curve: Curve) -> Phrase? {
       }
   }
 
+  // No other curve's phrase goes unreported, unless it's just a part of one of this curve's.
+  claim if result is none {
+    every clause in clauses { all_agree(clause, curve) }
+  }
+
   for clause in clauses {
     if first_in_clause(clause, curve) is some(mention) { return mention.phrase }
   }
@@ -25,6 +30,8 @@ fn first_in_clause(clause: [Mention], curve: Curve) -> Mention? {
   claim if result is some(first) {
     clause.has(first) and is_first_to_disagree(first, clause, curve)
   }
+
+  claim if result is none { all_agree(clause, curve) }
 
   outermost(clause)
     .filter(mention => curve_of(mention.phrase) != curve)
@@ -42,14 +49,47 @@ fn curve_of(phrase: Phrase) -> Curve {
 // to compare every pair, so they're sorted to put each one after all that could hold it.
 fn outermost(clause: [Mention]) -> List<Mention> {
   claim every mention in result { clause.has(mention) and not is_nested(mention, clause) }
-  claim every mention in clause { result.has(mention) or is_nested(mention, clause) }
+  claim every mention in clause { result.has(mention) or is_nested(mention, result) }
+
+  sorted = clause.sorted_by(mention => (mention.start, -mention.end))
+  prove every mention in sorted { clause.has(mention) }
+  prove every mention in clause { sorted.has(mention) }
+  prove every later in 0..sorted.size {
+    every earlier in 0..later {
+      sorted[earlier].start <= sorted[later].start
+        and not lies_inside(sorted[earlier], sorted[later])
+    }
+  }
 
   var kept = List<Mention>(), last_risk: Mention? = none
-  for mention in clause.sorted_by(mention => (mention.start, -mention.end)) {
+  for at, mention in sorted {
+    invariant every done in kept { clause.has(done) and not is_nested(done, clause) }
+    invariant every done in 0..at { kept.has(sorted[done]) or is_nested(sorted[done], kept) }
+    invariant if last_risk is some(risk) {
+      risk.phrase.meaning is :risk(_) and sorted[..at].has(risk) and kept.has(risk)
+    }
+
+    // Of the risk phrases so far, the last one that was kept reaches furthest, and is the longest
+    // that does.
+    invariant every done in 0..at {
+      if sorted[done].phrase.meaning is :risk(_) {
+        last_risk is some(risk)
+          and (sorted[done].end < risk.end
+            or (sorted[done].end == risk.end and risk.start <= sorted[done].start))
+      }
+    }
+
+    prove if last_risk is some(risk) { clause.has(risk) and risk.start <= mention.start }
     if last_risk is some(risk) and mention.end <= risk.end and size(mention) < size(risk) {
+      prove is_nested(mention, kept)
       continue
     }
 
+    prove every outer in sorted {
+      not (outer.phrase.meaning is :risk(_) and lies_inside(mention, outer))
+    }
+
+    prove not is_nested(mention, clause)
     if mention.phrase.meaning is :risk(_) { last_risk = mention }
     kept.push(mention)
   }
@@ -58,6 +98,16 @@ fn outermost(clause: [Mention]) -> List<Mention> {
 }
 
 fn size(mention: Mention) -> Int { mention.end - mention.start }
+
+spec fn all_agree(clause: [Mention], curve: Curve) -> Bool {
+  every mention in clause {
+    mention.phrase.meaning == :risk(curve)
+      or (mention.phrase.meaning is :negating and curve == curves.uniform())
+      or any outer in clause {
+        outer.phrase.meaning == :risk(curve) and lies_inside(mention, outer)
+      }
+  }
+}
 
 spec fn has_disagreement(clause: [Mention], curve: Curve) -> Bool {
   any mention in clause { disagrees(mention, clause, curve) }

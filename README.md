@@ -72,7 +72,7 @@ Proved, for every run that doesn't crash:
 - That choice is made from the phrases found in the policy's own description. Finding them is only tested.
 - Given those phrases, a negating phrase beside a seasonal one makes the policy uniform, and the two that are named come from one clause. Otherwise the longest risk phrase chooses the curve, or the first found of two that are as long. With no risk phrase, the policy is uniform. Measuring a phrase's length is only tested.
 - A description is cut into clauses at every semicolon and line break. Otherwise it's cut only at a `.`, `…`, `!` or `?`, and never at one that a comma or a colon follows. Any other `…`, `!` or `?` always cuts it, apart from `!)` and `?)`. Which of those cut it, and which full stops do, is only tested.
-- Cutting keeps all of a clause's ASCII letters and digits, in order. Putting them in lower case is only tested, and so are the spaces between words and most other characters.
+- Cutting keeps all of a clause's ASCII letters and digits, in order, however long it is, and each clause is that whole text as Stet's library puts it in lower case. What the library does to it is only tested, and so are the spaces between words and most other characters.
 - The review table has a row for each policy that matched no phrase or whose chosen curve has no weight in its term, and for no other.
 - The policies table has a row for each policy, with its id, the curve that it earned by and the phrase that was chosen.
 - Each total for a line and a month is just what that line's policies earn in that month, and the totals add up to the written premium. Putting them in their table is only tested.

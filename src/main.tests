@@ -139,6 +139,13 @@ test "phrases that disagree get a policy listed, and leave its curve alone" with
   })
 }
 
+test "an override at the end of a long clause is reported" with scenarios {
+  with_tool(() => {
+    expect table_for("policies", for_a_year(["boat ".repeat(500) + "snow plowing, not seasonal"]))
+      == "1,Misc,1000.00,uniform,not seasonal,overrides snow plowing"
+  })
+}
+
 test "a term that's nearly out of season is listed, and earns by its curve" with scenarios {
   rows = """
     C1,Misc,2027-11-01,4,1000.00,Boat

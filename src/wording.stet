@@ -9,7 +9,10 @@ type Role = in_word | between_words | symbol | invisible
 // counts as a space. Any other symbol counts as a word, so "or not, seasonal" doesn't hold
 // "not seasonal".
 pub fn clauses(text: Str) -> List<Text> {
-  claim result.size == typed_clauses(text).size
+  // Each is a typed clause in lower case, so it has all that's between two cuts, however long.
+  spec typed = typed_clauses(text)
+  claim result.size == typed.size
+  claim every at, clause in typed { result[at] == " {unicode.name_key(clause)} " }
 
   typed_clauses(text).map(clause => " {unicode.name_key(clause)} ")
 }

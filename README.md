@@ -62,22 +62,31 @@ A policy is listed for review once at most, for the first of these reasons that 
 
 The last two change only the review table. An override is never listed.
 
-NOTES.md has the finer rules, and the open questions for the actuary.
+NOTES.md has the finer rules, and an open question for the actuary.
+
+## Its limits
+- Exclusions aren't understood. "No boat" gets the boat curve, and only "not" denies, so "Snow plowing, never year-round" is uniform. Neither is listed for review.
+- A comma doesn't end a clause, and some full stops are guessed. "Main St. Office" is read as one clause, like "Lake St. Clair", and "J. Smith" as two, like "Coverage A. Office". A hyphen always counts as a space, so "first year - round trip" holds "year-round".
+- An override in one clause makes the whole policy uniform, so "Boat, year-round; snow plowing" is uniform, and isn't listed.
+- The uniform curve is in whole basis points, so its months aren't exactly a twelfth each.
+- Part months aren't prorated. Each policy month earns in the calendar month in which it begins, so a year from 31 March earns from March to February.
+- A start in an early year, such as 0027, is accepted. So is any name for a line: "Marine" and "marine" are totaled apart, and one called "All lines" looks like the grand total.
 
 ## What's proved, and what's only tested
 Proved, for every run that doesn't crash:
 - Every curve's weights sum to 10,000.
 - A policy's earned amounts sum to its premium, and there's one for each month of its term. Each is less than a cent from its exact share, is zero if its month has no weight, and never has the opposite sign to the premium. The leftover cents go to the months that lost the most, and to the earlier month in a tie.
-- A policy earns by the curve that was chosen for it, or by the uniform one if that has no weight in its term.
-- That choice is made from the phrases found in the policy's own description. Finding them is only tested.
-- Given those phrases, a negating phrase beside a seasonal one makes the policy uniform, and the two that are named come from one clause. Otherwise the longest risk phrase chooses the curve, or the first found of two that are as long. With no risk phrase, the policy is uniform. Measuring a phrase's length is only tested.
+- A policy earns by the curve that was chosen for it, or by the uniform one if that has no weight in its term. So little weight or a phrase that disagrees never changes a cent.
+- That choice is made from the phrases found in the policy's own description. Finding them, where each lies and whether it's denied is only tested.
+- Given those phrases, a negating phrase that isn't denied, beside a seasonal one, makes the policy uniform, and the two that are named come from one clause. A denied phrase overrides nothing, and isn't a match. Otherwise the longest risk phrase chooses the curve, or the first found of two that are as long. With no risk phrase, the policy is uniform. Measuring a phrase's length is only tested.
+- Given the same phrases, a longest match is found to have one that disagrees exactly when one points to another curve and isn't inside a longer risk phrase. The one that's found ends first, or is the longer of two that end together.
 - A description is cut into clauses at every semicolon and line break. Otherwise it's cut only at a `.`, `…`, `!` or `?`, and never at one that a comma or a colon follows. Any other `…`, `!` or `?` always cuts it, apart from `!)` and `?)`. Which of those cut it, and which full stops do, is only tested.
 - Cutting keeps all of a clause's ASCII letters and digits, in order, however long it is, and each clause is that whole text as Stet's library puts it in lower case. What the library does to it is only tested, and so are the spaces between words and most other characters.
-- The review table has a row for each policy that matched no phrase or whose chosen curve has no weight in its term, and for no other.
+- The review table has one row for each policy that matched no phrase, whose chosen curve has no weight or little weight in its term, or whose longest match has a phrase that disagrees, and none for any other. The reason that it prints is only tested.
 - The policies table has a row for each policy, with its id, the curve that it earned by and the phrase that was chosen.
 - Each total for a line and a month is just what that line's policies earn in that month, and the totals add up to the written premium. Putting them in their table is only tested.
 - Every policy that was read is assessed, by the phrase list that was read, and passed on to the report. The report is printed only once all of it is made, and a run that makes one exits with 0 only if it printed it all.
 
-Also only tested: reading the three files and naming their mistakes, the schedule table, the other cells of each table, which tables are printed, and writing the tables as text or CSV. Beside the examples, a slow model checks every cell of every table, on generated curves, phrase lists and policies whose descriptions have capitals, hyphens, abbreviations and line breaks. A script runs the built program on 90,000 policies and 10,000 phrases.
+Also only tested: reading the three files and naming their mistakes, the schedule table, the other cells of each table, which tables are printed, and writing the tables as text or CSV. Beside the examples, a slow model checks every cell of every table, on generated curves, phrase lists and policies whose descriptions have capitals, hyphens, denials, abbreviations and line breaks. A script runs the built program on 90,000 policies and 10,000 phrases.
 
 Checked at run time: no sum overflows. Premiums that could make one do so are refused as they're read.

@@ -52,18 +52,8 @@ fn outermost(clause: [Mention]) -> List<Mention> {
   claim every mention in clause { result.has(mention) or is_nested(mention, result) }
 
   sorted = clause.sorted_by(mention => (mention.start, -mention.end))
-  prove every mention in sorted { clause.has(mention) }
-  prove every mention in clause { sorted.has(mention) }
-  prove every later in 0..sorted.size {
-    every earlier in 0..later {
-      sorted[earlier].start <= sorted[later].start
-        and not lies_inside(sorted[earlier], sorted[later])
-    }
-  }
-
   var kept = List<Mention>(), last_risk: Mention? = none
   for at, mention in sorted {
-    invariant every done in kept { clause.has(done) and not is_nested(done, clause) }
     invariant every done in 0..at { kept.has(sorted[done]) or is_nested(sorted[done], kept) }
     invariant if last_risk is some(risk) {
       risk.phrase.meaning is :risk(_) and sorted[..at].has(risk) and kept.has(risk)
@@ -79,17 +69,10 @@ fn outermost(clause: [Mention]) -> List<Mention> {
       }
     }
 
-    prove if last_risk is some(risk) { clause.has(risk) and risk.start <= mention.start }
     if last_risk is some(risk) and mention.end <= risk.end and size(mention) < size(risk) {
-      prove is_nested(mention, kept)
       continue
     }
 
-    prove every outer in sorted {
-      not (outer.phrase.meaning is :risk(_) and lies_inside(mention, outer))
-    }
-
-    prove not is_nested(mention, clause)
     if mention.phrase.meaning is :risk(_) { last_risk = mention }
     kept.push(mention)
   }

@@ -228,6 +228,8 @@ test "a semicolon alone doesn't put a review row in quotes" with scenarios {
   with_tool(() => {
     expect table_for("review", "A-1,Auto,2027-01-01,1,5,Barn; drive-in shed.")
       == "A-1,no phrase matched,Barn; drive-in shed."
+    expect table_for("review", "A,Auto,2027-01-01,1,5,.5 acre") + "\n"
+      == quoted("A,no phrase matched,.5 acre")
   })
 }
 

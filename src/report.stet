@@ -35,7 +35,7 @@ pub fn as_csv(assessments: [Assessment], name: TableName) -> Text {
   var text = writer.take_text()
   for row in table.rows {
     // The writer would quote the whole row for a semicolon, which descriptions often have.
-    if name is :review and row.all(cell => is_plain(cell)) {
+    if name is :review and row.any(cell => cell.has(';')) and row.all(cell => is_plain(cell)) {
       csv.add_exact_row(edit text, row, ',', line_ending: :lf)
     } else {
       writer.write_row(row)

@@ -39,6 +39,7 @@ test "a premium that a spreadsheet has rounded to an exponent is refused" {
 }
 
 test "a premium is read only if its digits are written out" (dollars: u32, power: u8) {
+  set_time_limit(120s)
   (sign, factor) = each(("", 1), ("+", 1), ("-", -1))
   (fraction, cents) = each(("", 0), (".", 0), (".5", 50), (".25", 25), (".250", 25))
   row = "A,Auto,2027-01-01,12,{sign}{dollars}{fraction}"

@@ -1,17 +1,21 @@
 # Notes
 
 ## Open questions about the spec
-- **Should "not open all year round" be denied?** With the example's phrases it holds "all year", which is denied, and "year-round", which is three words from "not" and so isn't. By rule 4, "Snow plowing, not open all year round" is then uniform, and an override isn't listed. A denial could carry over to a negating phrase that overlaps the denied one.
+- **Should a cancellation with an empty premium ever charge?** What's unearned is below zero on a return premium, or after a large negative endorsement. Refunding all of it then writes an amount above zero, which would be refused if it were typed. For now it's written, so that the month earns nothing, as with any other empty premium.
+- **Should a refund be allowed to exceed all that the policy has written?** The ticket lets the month earn below zero and gives no limit, so -9000.00 typed for -900.00 is booked, and the net premium goes below zero.
 
 ## Rules that must always hold
 1. No curve is used unless its twelve weights sum to exactly 10,000 basis points.
-2. What a policy earns adds up to its written premium, to the cent.
-3. A policy earns only in its own months, and each month is within a cent of its share by the curve. The leftover cents go to the months that lost the most, and then to the earlier one.
+2. What a policy earns adds up to its net premium, to the cent. That's its premium, its endorsements and its refund.
+3. A policy earns only in its own months, and in none after its cancellation's. Its premium and each endorsement are spread by themselves, with each month within a cent of its share by the curve. The leftover cents go to the months that lost the most, and then to the earlier one. A cancellation's month instead earns just what's unearned and not refunded.
 4. A negating phrase that isn't denied, in the same clause as a seasonal phrase, always makes the policy uniform, however long the seasonal phrase is. A denied one overrides nothing, and isn't a match.
 5. A policy whose text matches no phrase is uniform. A policy is listed for review, once, exactly when no phrase matched, its curve has no weight or little weight in its term, or its longest match has a phrase that disagrees.
 6. The totals count every policy's cents once, under its own line of business and in the right month.
 7. A mistake in an input stops the run and is named. I never get a report that quietly leaves something out.
 8. Being listed for disagreeing phrases or little weight never changes a cent that a policy earns.
+9. A change never alters a cent that's written, earned or held in reserve for a month before its own.
+10. Changes never alter a curve, a phrase, a reason or the review table.
+11. For every line and month, opening plus written less earned is closing, and closing is zero once all the line's policies have ended.
 
 ## Other rules that a user would notice
 - The uniform curve gives January, April, July and October 834 basis points, and the other months 833. So a premium of 1,200.00 earns 100.08 or 99.96 a month.
@@ -28,9 +32,12 @@
 - Of several phrases that disagree, the one that ends first is named, or the longer of two that end together.
 - A phrase inside any longer risk phrase can't disagree, even if that isn't the one that chose the curve. Curves with different names are different, even if their weights are the same.
 - A phrase may be listed twice only with the same meaning, and has to be one clause.
-- A curve's name or a policy's id may appear only once in its file. So may the name of a column that's used. Blank rows are skipped, even above the header.
+- A curve's name may appear only once in its file. So may the name of a column that's used. Blank rows are skipped, even above the header.
 - Names of curves and lines, and policy ids, are compared exactly, apart from the spaces around them.
 - An amount with a fraction of a cent is refused, and not rounded. So is one with a comma, or with an exponent, such as 1.23E+06.
-- A term has to end by the year 9999, and a file's premiums, without their signs, can't add up to more than 92,233,720,368,547,758.07.
-- Policies are reported in the file's order, and totals by line and then year. The CSV totals leave out "All lines", so that a column can be summed.
-- In CSV output, a cell that a spreadsheet would run as a formula gets a `'` before it. A row with a semicolon is all in quotes, unless it's in the review table and has only ASCII letters, digits, spaces, full stops, semicolons and hyphens that follow a letter or a digit.
+- A term has to end by the year 9999, and the premiums of all the policies and changes, without their signs, can't add up to more than 92,233,720,368,547,758.07. A refund that's left empty doesn't count toward that.
+- An endorsement in its policy's cancellation month is accepted, even if its day is later. All of it is unearned.
+- An endorsement that's later than its cancellation is named only once the rest of the changes file has no mistake.
+- With no policies, the reserve in the text report has just "All lines", at zero. `--as-of` has no effect on the other CSV tables.
+- Totals are reported by line and then year. The CSV totals leave out "All lines", so that a column can be summed.
+- In CSV output, a cell that a spreadsheet would run as a formula gets a `'` before it. A row with a semicolon or a negative amount is all in quotes.

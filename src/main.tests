@@ -121,7 +121,7 @@ test "phrases that disagree get a policy listed, and leave its curve alone" with
       1,also matches boat,Homeowners with a boat
       2,also matches not seasonal,Boat. Not seasonal.
       4,also matches boat,Winter boat storage and one boat
-      6,also matches orchard,Orchard; jet ski; snow removal
+      "6","also matches orchard","Orchard; jet ski; snow removal"
       9,also matches year-round,"Boat owned by J. Smith, year-round"
       """
 
@@ -224,10 +224,10 @@ test "a description can't run as a formula, or control the terminal" with scenar
   })
 }
 
-test "a semicolon alone doesn't put a review row in quotes" with scenarios {
+test "a review row is put in quotes as any other table's is" with scenarios {
   with_tool(() => {
-    expect table_for("review", "A-1,Auto,2027-01-01,1,5,Barn; drive-in shed.")
-      == "A-1,no phrase matched,Barn; drive-in shed."
+    expect table_for("review", "A-1,Auto,2027-01-01,1,5,Barn; drive-in shed.") + "\n"
+      == quoted("A-1,no phrase matched,Barn; drive-in shed.")
     expect table_for("review", "A,Auto,2027-01-01,1,5,.5 acre") + "\n"
       == quoted("A,no phrase matched,.5 acre")
   })

@@ -32,31 +32,9 @@ pub fn as_csv(assessments: [Assessment], name: TableName) -> Text {
 
   var writer = csv.Writer.for_people(',', line_ending: :lf)
   writer.write_row(table.headings())
-  var text = writer.take_text()
-  for row in table.rows {
-    // The writer would quote the whole row for a semicolon, which descriptions often have.
-    if name is :review and row.any(cell => cell.has(';')) and row.all(cell => is_plain(cell)) {
-      csv.add_exact_row(edit text, row, ',', line_ending: :lf)
-    } else {
-      writer.write_row(row)
-      text.add(writer.take_text())
-    }
-  }
-
-  text
+  for row in table.rows { writer.write_row(row) }
+  writer.take_text()
 }
-
-// Whether a cell needs no quotes, and can't hold a formula even if it's split at its semicolons.
-fn is_plain(cell: Str) -> Bool {
-  for at, byte in cell.bytes {
-    is_hyphen = byte == '-' and at > 0 and is_letter_or_digit(cell[at - 1])
-    if not (is_letter_or_digit(byte) or is_hyphen or byte is ' ' | '.' | ';') { return false }
-  }
-
-  true
-}
-
-fn is_letter_or_digit(byte: u8) -> Bool { byte.is_letter() or byte.is_digit() }
 
 fn section(title: Str, table: Table) -> Text {
   if table.rows.is_empty() { return "{title}: none\n" }

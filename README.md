@@ -62,10 +62,11 @@ A policy is listed for review once at most, for the first of these reasons that 
 
 The last two change only the review table. An override is never listed.
 
-NOTES.md has the finer rules, and an open question for the actuary.
+NOTES.md has the finer rules, and the open questions for the actuary.
 
 ## Its limits
 - Exclusions aren't understood. "No boat" gets the boat curve, and only "not" denies, so "Snow plowing, never year-round" is uniform. Neither is listed for review.
+- A denial reaches only two words. In "Snow plowing, not open all year round", "all year" is denied, but "year round" is three words from "not", so it overrides. The policy is uniform, and isn't listed.
 - A comma doesn't end a clause, and some full stops are guessed. "Main St. Office" is read as one clause, like "Lake St. Clair", and "J. Smith" as two, like "Coverage A. Office". A hyphen always counts as a space, so "first year - round trip" holds "year-round".
 - An override in one clause makes the whole policy uniform, so "Boat, year-round; snow plowing" is uniform, and isn't listed.
 - The uniform curve is in whole basis points, so its months aren't exactly a twelfth each.

@@ -104,6 +104,14 @@ test "a denied phrase leaves the curve alone, and gets the policy listed" with s
   })
 }
 
+test "a denial doesn't carry over to a phrase that overlaps the denied one" with scenarios {
+  rows = for_a_year(["Snow plowing, not open all year round"])
+  with_tool(() => {
+    expect table_for("policies", rows) == "1,Misc,1000.00,uniform,year-round,overrides snow plowing"
+    expect table_for("review", rows) == ""
+  })
+}
+
 test "phrases that disagree get a policy listed, and leave its curve alone" with scenarios {
   rows = for_a_year([
     "Homeowners with a boat",

@@ -32,7 +32,7 @@ To print one table as CSV, add `--csv policies`, `--csv totals` or `--csv review
 It exits with 1 for a mistake in a file, which it names with its line, with 2 for a wrong option or a file that it can't read, and with 3 if the report couldn't be written.
 
 ## The files
-All three are CSV in UTF-8 with a header row, as in examples/. Other columns are ignored.
+All three are CSV in UTF-8 with a header row, as in examples/. Other columns are ignored. You can give several policies files, each with its own header. They're reported as one, in the order given, and an id may appear only once in them all.
 
 | File | Columns |
 |-|-|

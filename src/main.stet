@@ -1,6 +1,6 @@
-// seasonal --curves FILE --phrases FILE [--csv TABLE] POLICIES
+// seasonal --curves FILE --phrases FILE [--csv TABLE] POLICIES...
 //
-// Reads the three files and prints the report. The rules are in the other modules, which use no
+// Reads the files and prints the report. The rules are in the other modules, which use no
 // ports.
 import cli
 import io
@@ -12,22 +12,21 @@ import ./policies
 import ./report
 import ./sheet
 
-// Gives each policy in the CSV file POLICIES an earning curve, and reports what's earned each
-// month. Its columns are policy, line, start, months, premium and description.
+// Gives each policy in the CSV files POLICIES an earning curve, and reports what's earned each
+// month. Their columns are policy, line, start, months, premium and description.
 data Options {
-  policies: cli.File,
+  policies: Files,
   curves: cli.File,        // a CSV file with the columns curve and jan to dec, in basis points
   phrases: cli.File,       // a CSV file with the columns phrase, kind (risk or negating) and curve
   csv: report.TableName?,  // print just this table, as CSV
 }
 
+type Files = List<cli.File> where it.size > 0
+
 Options is cli.Cli { policies as "POLICIES", csv as "--csv" }
 
-data BadFile { name: Text, mistake: sheet.Mistake }
-
-fn load<T: Owned>(file: cli.File, parse: fn(Str) -> T fails sheet.Mistake) -> T {
-  text = io.read_text(file.path())
-  parse(text) catch mistake { fail BadFile { name: file.text(), mistake } }
+fn load(file: cli.File) -> sheet.File {
+  sheet.File { name: file.text(), text: io.read_text(file.path()) }
 }
 
 fn make_report(options: Options) -> Text {
@@ -42,9 +41,10 @@ fn make_report(options: Options) -> Text {
     report.as_text returned result or report.as_csv returned result
   }
 
-  curves_by_name = load(options.curves, curves.read)
-  phrase_list = load(options.phrases, text => phrases.read(text, curves_by_name))
-  assessments = assessing.assess_all(load(options.policies, policies.read), phrase_list)
+  curves_by_name = load(options.curves).parse(curves.read)
+  phrase_list = load(options.phrases).parse(text => phrases.read(text, curves_by_name))
+  written = policies.read(options.policies.map(load))
+  assessments = assessing.assess_all(written, phrase_list)
   if options.csv is some(table) {
     report.as_csv(assessments, table)
   } else {
@@ -68,7 +68,8 @@ fn main() -> u8 {
   options = cli.read<Options>("seasonal") catch e { return cli.report(e) }
   output = make_report(options) catch e {
     return match e {
-      BadFile(bad) => complain(1, "{bad.name}: line {bad.mistake.line}: {bad.mistake.message}")
+      sheet.BadFile(bad) =>
+        complain(1, "{bad.name}: line {bad.mistake.line}: {bad.mistake.message}")
       io.Error(reason) => complain(2, "{reason.unquoted()}")
     }
   }

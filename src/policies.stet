@@ -1,4 +1,4 @@
-// Reads a month's written policies.
+// Reads the written policies.
 import time
 import ./earning { Term, Usd }
 import ./sheet
@@ -7,21 +7,28 @@ pub data Policy { id: Text, line: Text, term: Term, premium: Usd, description: T
 
 const columns: [Str; 6] = ["policy", "line", "start", "months", "premium", "description"]
 
-pub fn read(text: Str) -> List<Policy> {
-  var policies = List<Policy>(), lines_by_id = Map<Text, Int>(), gross_cents: i128 = 0
-  sheet.each_row(text, columns, row => {
-    policy = read_policy(row)
-    if lines_by_id.get(policy.id) is some(line) {
-      fail row.mistake("the policy \"{policy.id}\" is also on line {line}")
-    }
+// Where a policy was read. `file` is a position, since one file could be given twice.
+data Place { file: Int, line: Int }
 
-    // If the premiums fit with their signs left off, then so does every total in the report.
-    gross_cents += i128(policy.premium.units).abs()
-    if gross_cents > Int.max_value() { fail row.mistake("the premiums are too large to add up") }
+// Returns the policies of all the files as one list, in the order given.
+pub fn read(files: [sheet.File]) -> List<Policy> {
+  var policies = List<Policy>(), places_by_id = Map<Text, Place>(), gross_cents: i128 = 0
+  for at, file in files {
+    file.parse(text => sheet.each_row(text, columns, row => {
+      policy = read_policy(row)
+      if places_by_id.get(policy.id) is some(first) {
+        of_file = if first.file == at { "" } else { " of {files[first.file].name}" }
+        fail row.mistake("the policy \"{policy.id}\" is also on line {first.line}{of_file}")
+      }
 
-    lines_by_id[policy.id] = row.line
-    policies.push(policy)
-  })
+      // If the premiums fit with their signs left off, then so does every total in the report.
+      gross_cents += i128(policy.premium.units).abs()
+      if gross_cents > Int.max_value() { fail row.mistake("the premiums are too large to add up") }
+
+      places_by_id[policy.id] = Place { file: at, line: row.line }
+      policies.push(policy)
+    }))
+  }
 
   policies
 }

@@ -1,10 +1,14 @@
-import ./sheet { Mistake }
+import ./sheet { BadFile, File, Mistake }
 
 const header = "policy,line,start,months,premium,description\n"
 
+fn read_one(text: Str) -> List<Policy> {
+  read([File { name: "policies.csv", text }]) catch bad { fail bad.mistake }
+}
+
 test "a policy is read, and may have no description or a return premium" {
   term = Term { first: time.YearMonth { year: 2027, month: 3 }, months: 6 }
-  expect read(
+  expect read_one(
     header + "P-1, Marine ,2027-03-31,6,1200.5,\"Boat, 24 ft\"\nP-2,Auto,2027-03-01,6,-7,"
   )
     == [
@@ -27,12 +31,12 @@ test "a bad cell is refused" {
     ("A,Auto,2027-01-01,12,5.001,", "the premium isn't an amount such as 1200.50"),
     ("A,Auto,2027-01-01,12,,", "the premium isn't an amount such as 1200.50"),
   )
-  expect read(header + row) fails Mistake { line: 2, message }
+  expect read_one(header + row) fails Mistake { line: 2, message }
 }
 
 test "a premium that a spreadsheet has rounded to an exponent is refused" {
   rows = "D1,Misc,2027-01-01,12,1000.00,\nD2,Misc,2027-01-01,12,1.23E+06,"
-  expect read(header + rows) fails Mistake {
+  expect read_one(header + rows) fails Mistake {
     line: 3,
     message: "the premium has an exponent, so a spreadsheet may have rounded it",
   }
@@ -43,18 +47,18 @@ test "a premium is read only if its digits are written out" (dollars: u32, power
   (sign, factor) = each(("", 1), ("+", 1), ("-", -1))
   (fraction, cents) = each(("", 0), (".", 0), (".5", 50), (".25", 25), (".250", 25))
   row = "A,Auto,2027-01-01,12,{sign}{dollars}{fraction}"
-  expect read("{header}{row},")[0].premium.units == factor * (Int(dollars) * 100 + cents)
+  expect read_one("{header}{row},")[0].premium.units == factor * (Int(dollars) * 100 + cents)
 
   exponent = "{each("e", "E")}{each("", "+", "-", "+0")}{power}"
-  expect read("{header}{row}{exponent},") fails Mistake { line: 2, .. }
+  expect read_one("{header}{row}{exponent},") fails Mistake { line: 2, .. }
 }
 
 test "the last month of the calendar can be used" {
-  expect read(header + "A,Auto,9999-12-31,1,5,").size == 1
+  expect read_one(header + "A,Auto,9999-12-31,1,5,").size == 1
 }
 
 test "a policy can't be counted twice" {
-  expect read(header + "A,Auto,2027-01-01,12,5,\n".repeat(2)) fails Mistake {
+  expect read_one(header + "A,Auto,2027-01-01,12,5,\n".repeat(2)) fails Mistake {
     line: 3,
     message: "the policy \"A\" is also on line 2",
   }
@@ -62,9 +66,19 @@ test "a policy can't be counted twice" {
 
 test "premiums that a total couldn't hold are refused" {
   largest = "A,Auto,2027-01-01,12,92233720368547758.07,\n"
-  expect read(header + largest).size == 1
-  expect read(header + largest + "B,Auto,2027-01-01,12,{each("0.01", "-0.01")},") fails Mistake {
-    line: 3,
-    message: "the premiums are too large to add up",
+  expect read_one(header + largest).size == 1
+  expect read_one(
+    header + largest + "B,Auto,2027-01-01,12,{each("0.01", "-0.01")},"
+  ) fails Mistake { line: 3, message: "the premiums are too large to add up" }
+}
+
+test "the limit on premiums covers all the files together" {
+  jan = File { name: "jan.csv", text: header + "A,Auto,2027-01-01,12,92233720368547758.06," }
+  feb = File { name: "feb.csv", text: header + "B,Auto,2027-02-01,12,-0.01," }
+  mar = File { name: "mar.csv", text: header + "C,Auto,2027-03-01,12,0.01," }
+  expect read([jan, feb]).size == 2
+  expect read([jan, feb, mar]) fails BadFile {
+    name: "mar.csv",
+    mistake: Mistake { line: 2, message: "the premiums are too large to add up" },
   }
 }

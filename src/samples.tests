@@ -3,6 +3,7 @@ import ./assessing
 import ./curves
 import ./phrases
 import ./policies
+import ./sheet
 
 pub const curves_csv: Str = embed "../examples/curves.csv"
 pub const phrases_csv: Str = embed "../examples/phrases.csv"
@@ -11,7 +12,12 @@ pub fn phrase_list() -> phrases.PhraseList { phrases.read(phrases_csv, curves.re
 
 pub const policies_header = "policy,line,start,months,premium,description\n"
 
+// Reads rows of a policies file.
+pub fn written(rows: Str) -> List<policies.Policy> {
+  policies.read([sheet.File { name: "policies.csv", text: policies_header + rows }])
+}
+
 // Assesses rows of a policies file.
 pub fn assessed(rows: Str) -> List<assessing.Assessment> {
-  assessing.assess_all(policies.read(policies_header + rows), phrase_list())
+  assessing.assess_all(written(rows), phrase_list())
 }

@@ -2,7 +2,15 @@
 import csv
 import unicode
 
+pub data File { name: Text, text: Text }
+
 pub data Mistake { line: Int, message: Text }
+pub data BadFile { name: Text, mistake: Mistake }
+
+// Calls `parse` on the file's text, and puts the file's name on any mistake that it finds.
+pub fn File.parse<T: Owned>(self, parse: fn(Str) -> T fails Mistake) -> T {
+  parse(@text) catch mistake { fail BadFile { name: @name, mistake } }
+}
 
 pub type Row { pub readonly line: Int, columns: [Text], cells: [Text] }
 

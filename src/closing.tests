@@ -1,0 +1,75 @@
+// These tests close a month with the real main, on a simulated machine.
+import server/scenarios { CommandResult, run_command, write_file }
+import ./main
+import ./samples
+
+const jan_rows = """
+  M1,Marine,2027-01-15,12,1000.00,Fishing boat
+  L1,Liability,2027-01-20,12,1200.00,Corner bakery
+  """
+
+const jun_csv =
+  "description,policy,line,premium,start,months\nJet ski,M2,Marine,620.00,2027-06-30,3"
+
+// Runs a test's commands on a machine that has three months' policies.
+fn with_tool(scene: fn()) {
+  scenarios.run(
+    main.main,
+    autostart: false,
+    files: [("curves.csv", samples.curves_csv), ("phrases.csv", samples.phrases_csv)],
+    () => {
+      write_policies("jan.csv", jan_rows)
+      write_file("jun.csv", jun_csv)
+      write_policies("aug.csv", "F1,Farm,2027-08-01,12,500.00,Orchard")
+      scene()
+    },
+  )
+}
+
+fn write_policies(name: Str, rows: Str) { write_file(name, samples.policies_header + rows) }
+
+fn run(arguments: Str) -> CommandResult {
+  run_command("--curves curves.csv --phrases phrases.csv {arguments}")
+}
+
+fn prints(lines: Str) -> CommandResult { CommandResult { stdout: "{lines}\n" } }
+
+fn refuses(message: Str) -> CommandResult {
+  CommandResult { exit_code: 1, stderr: "seasonal: {message}\n" }
+}
+
+test "several files are reported as one, in the order given" with scenarios {
+  with_tool(() => {
+    write_policies("empty.csv", "")
+    expect run("--csv policies jun.csv empty.csv aug.csv jan.csv") == prints("""
+      policy,line,premium,curve,phrase,reason
+      M2,Marine,620.00,boat,jet ski,longest match
+      F1,Farm,500.00,harvest,orchard,longest match
+      M1,Marine,1000.00,boat,boat,longest match
+      L1,Liability,1200.00,uniform,,no phrase matched
+      """)
+  })
+}
+
+test "an id that's in two files is a mistake in the later one" with scenarios {
+  with_tool(() => {
+    write_policies(
+      "feb.csv",
+      "M3,Marine,2027-02-01,12,300.00,Boat\nM1,Marine,2027-02-01,12,300.00,Boat",
+    )
+    expect run("--csv policies jan.csv feb.csv")
+      == refuses("feb.csv: line 3: the policy \"M1\" is also on line 2 of jan.csv")
+    expect run("feb.csv jun.csv jan.csv")
+      == refuses("jan.csv: line 2: the policy \"M1\" is also on line 3 of feb.csv")
+    expect run("jan.csv jan.csv")
+      == refuses("jan.csv: line 2: the policy \"M1\" is also on line 2 of jan.csv")
+  })
+}
+
+test "there has to be a policies file, and each has to be readable" with scenarios {
+  with_tool(() => {
+    expect run("--csv policies").exit_code == 2
+    expect run("jan.csv may.csv")
+      == CommandResult { exit_code: 2, stderr: "seasonal: may.csv: no such file or folder\n" }
+  })
+}

@@ -1,8 +1,9 @@
 // Gives a policy its curve and its earned amounts, and says whether a person should look at it.
+import ./booking { Changes, Ledger }
 import ./choosing { Choice }
 import ./curves { Curve }
 import ./disagreeing
-import ./earning { Usd }
+import ./earning
 import ./phrases { Mention, Phrase, PhraseList }
 import ./policies { Policy }
 
@@ -11,15 +12,14 @@ pub type Doubt = no_weight | little_weight | no_match | also_matches(Phrase)
 pub type Assessment {
   pub readonly policy: Policy,
   pub readonly choice: Choice,
-  pub readonly rival: Phrase?,     // One that disagrees, if the longest match chose the curve.
-  pub readonly curve: Curve,       // The one that was used, which may not be the one chosen.
-  pub readonly earned: List<Usd>,  // By policy month.
+  pub readonly rival: Phrase?,  // One that disagrees, if the longest match chose the curve.
+  pub readonly curve: Curve,    // The one that was used, which may not be the one chosen.
+  pub readonly changes: Changes,
+  pub readonly ledger: Ledger,
 }
-  claim @earned.size == @policy.term.months
-  claim @earned.sum(amount => amount.units) == @policy.premium.units
-
-  // The amounts are the policy's own premium, spread over its own term by the curve that's shown.
-  claim earning.spread(@policy.premium, @curve, @policy.term) == @earned
+  // The amounts are the policy's own premium and changes, over its own term, by the curve shown.
+  claim @changes.fit(@policy.term)
+  claim @ledger == booking.book(@policy.premium, @curve, @policy.term, @changes)
 
   // That's the chosen curve, unless the chosen one has no weight in the term.
   claim @curve
@@ -29,8 +29,15 @@ pub type Assessment {
       curves.uniform()
     }
 
-pub fn assess_all(written: [Policy], phrase_list: PhraseList) -> List<Assessment> {
+pub fn assess_all(
+  written: [Policy],
+  changes_by_id: Map<Text, Changes>,
+  phrase_list: PhraseList,
+) -> List<Assessment> {
   claim result.size == written.size and every at, policy in written { result[at].policy == policy }
+  claim every at, policy in written {
+    result[at].changes == (changes_by_id.get(policy.id) else Changes {})
+  }
 
   // Each choice is made from the phrases in that policy's description, and from nothing else.
   claim every at, policy in written {
@@ -53,7 +60,7 @@ pub fn assess_all(written: [Policy], phrase_list: PhraseList) -> List<Assessment
   written.map(policy => {
     found = phrase_list.find_by_clause(policy.description)
     choice = choosing.choose(found)
-    assess(policy, choice, rival_of(choice, found))
+    assess(policy, changes_by_id.get(policy.id) else Changes {}, choice, rival_of(choice, found))
   })
 }
 
@@ -61,19 +68,13 @@ fn rival_of(choice: Choice, found: [List<Mention>]) -> Phrase? {
   if choice.reason is :longest_match { disagreeing.first_phrase(found, choice.curve) } else { none }
 }
 
-// Spreads the premium by the chosen curve. If that has no weight in the term, the premium still has
-// to be earned, so it's spread by the uniform curve.
-fn assess(policy: Policy, choice: Choice, rival: Phrase?) -> Assessment {
-  claim result.policy == policy and result.choice == choice and result.rival == rival
+fn assess(policy: Policy, changes: Changes, choice: Choice, rival: Phrase?) -> Assessment {
+  claim result.policy == policy and result.changes == changes
+  claim result.choice == choice and result.rival == rival
 
-  if earning.spread(policy.premium, choice.curve, policy.term) is some(earned) {
-    return Assessment { policy, choice, rival, curve: choice.curve, earned }
-  }
-
-  curve = curves.uniform()
-  earned = earning.spread(policy.premium, curve, policy.term)
-    else panic("the uniform curve has weight in every month")
-  Assessment { policy, choice, rival, curve, earned }
+  curve = earning.usable_curve(choice.curve, policy.term)
+  ledger = booking.book(policy.premium, curve, policy.term, changes)
+  Assessment { policy, choice, rival, curve, changes, ledger }
 }
 
 pub fn Assessment.is_out_of_season(self) -> Bool { @curve != @choice.curve }

@@ -7,14 +7,14 @@ fn assessed(start: Str, months: Int, description: Str) -> Assessment {
 test "a policy earns by the curve that its description chose" {
   assessment = assessed("2027-02-15", 3, "Snow plowing")
   expect assessment.curve.name == "snow"
-  expect assessment.earned.map(amount => amount.text()).join(" ") == "64.29 25.71 0.00"
+  expect assessment.ledger.earned.map(amount => amount.text()).join(" ") == "64.29 25.71 0.00"
   expect for_review([assessment]).is_empty()
 }
 
 test "a policy that's all out of season is uniform, and is listed for review" {
   assessment = assessed("2027-06-01", 2, "Snow plowing")
   expect assessment.curve.name == "uniform" and assessment.is_out_of_season()
-  expect assessment.earned.map(amount => amount.text()).join(" ") == "44.97 45.03"
+  expect assessment.ledger.earned.map(amount => amount.text()).join(" ") == "44.97 45.03"
   expect for_review([assessment]).size == 1
 }
 

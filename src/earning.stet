@@ -26,6 +26,17 @@ fn weights_in(curve: Curve, term: Term) -> List<Int> {
   List.filled_by(term.months, at => Int(curve.weight(term.month(at).month)))
 }
 
+// An amount still has to be earned if its curve has no weight in the term, so it's then uniform.
+pub fn usable_curve(curve: Curve, term: Term) -> Curve {
+  claim result == if has_weight(curve, term) { curve } else { curves.uniform() }
+
+  for at in 0..term.months {
+    if curve.weight(term.month(at).month) > 0 { return curve }
+  }
+
+  curves.uniform()
+}
+
 // Returns what each month of the term earns, or none if the curve gives none of them any weight.
 //
 // The months share the premium in proportion to their weights, so a term needn't be a year long.

@@ -31,7 +31,7 @@ fn load(file: cli.File) -> sheet.File {
 
 fn make_report(options: Options) -> Text {
   // All the policies that were read are assessed, by the phrases that were read, and reported.
-  claim before assessing.assess_all(written, searched) {
+  claim before assessing.assess_all(written, _, searched) {
     policies.read returned written and phrases.read returned searched
   }
 
@@ -44,7 +44,7 @@ fn make_report(options: Options) -> Text {
   curves_by_name = load(options.curves).parse(curves.read)
   phrase_list = load(options.phrases).parse(text => phrases.read(text, curves_by_name))
   written = policies.read(options.policies.map(load))
-  assessments = assessing.assess_all(written, phrase_list)
+  assessments = assessing.assess_all(written, Map(), phrase_list)
   if options.csv is some(table) {
     report.as_csv(assessments, table)
   } else {

@@ -76,14 +76,15 @@ fn policies_table(assessments: [Assessment]) -> Table {
 fn policy_row(assessment: Assessment) -> List<Text> {
   policy = assessment.policy
   phrase = assessment.choice.phrase?.text else ""
-  [policy.id, policy.line, policy.premium.text(), assessment.curve.name, phrase, reason(assessment)]
+  premium = assessment.ledger.net_premium()
+  [policy.id, policy.line, premium.text(), assessment.curve.name, phrase, reason(assessment)]
 }
 
 fn schedule_table(assessments: [Assessment]) -> Table {
   var rows = List<List<Text>>()
   for assessment in assessments {
     policy = assessment.policy
-    for at, amount in assessment.earned {
+    for at, amount in assessment.ledger.earned {
       rows.push([policy.id, policy.line, "{policy.term.month(at)}", amount.text()])
     }
   }

@@ -19,5 +19,5 @@ pub fn written(rows: Str) -> List<policies.Policy> {
 
 // Assesses rows of a policies file.
 pub fn assessed(rows: Str) -> List<assessing.Assessment> {
-  assessing.assess_all(written(rows), phrase_list())
+  assessing.assess_all(written(rows), Map(), phrase_list())
 }

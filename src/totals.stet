@@ -21,8 +21,8 @@ pub fn add_up(assessments: [Assessment]) -> Totals {
     result.all_lines.cents(month) == assessments.sum(assessment => earned_in(assessment, month))
   }
 
-  // No cent of the written premium is lost or counted twice.
-  spec written = assessments.sum(assessment => assessment.policy.premium.units)
+  // No cent of the net premium is lost or counted twice.
+  spec written = assessments.sum(assessment => net_cents(assessment))
   claim result.by_line.values().sum(calendar => calendar.all_cents()) == written
   claim result.all_lines.all_cents() == written
 
@@ -42,9 +42,9 @@ fn Calendar.add_policy(edit self, assessment: Assessment) {
     @cents(month) == (old self).cents(month) + earned_in(assessment, month)
   }
 
-  claim @all_cents() == (old self).all_cents() + assessment.policy.premium.units
+  claim @all_cents() == (old self).all_cents() + net_cents(assessment)
 
-  for at, amount in assessment.earned { @add(assessment.policy.term.month(at), amount) }
+  for at, amount in assessment.ledger.earned { @add(assessment.policy.term.month(at), amount) }
 }
 
 fn Calendar.add(edit self, month: time.YearMonth, amount: Usd) {
@@ -70,10 +70,14 @@ spec fn line_cents(by_line: Map<Text, Calendar>, line: Text, month: time.YearMon
   if by_line.get(line) is some(calendar) { calendar.cents(month) } else { 0 }
 }
 
+spec fn net_cents(assessment: Assessment) -> Int {
+  assessment.ledger.written.sum(entry => entry.amount.units)
+}
+
 // The cents that a policy earns in a calendar month.
 spec fn earned_in(assessment: Assessment, month: time.YearMonth) -> Int {
   at = months_after_start(assessment, month)
-  if 0 <= at < assessment.earned.size { assessment.earned[at].units } else { 0 }
+  if 0 <= at < assessment.ledger.earned.size { assessment.ledger.earned[at].units } else { 0 }
 }
 
 spec fn months_after_start(assessment: Assessment, month: time.YearMonth) -> Int {

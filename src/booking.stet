@@ -1,0 +1,49 @@
+// Works out what a policy writes and earns in each of its months, with its changes.
+import ./curves { Curve }
+import ./earning { Term, Usd }
+
+// An amount that's written in a policy month, where the first is 0.
+pub data Entry { at: Size, amount: Usd }
+
+pub data Changes { endorsements: List<Entry> = [] }
+
+// Whether each change is in one of the term's months.
+pub fn Changes.fit(self, term: Term) -> Bool { @endorsements.all(entry => entry.at < term.months) }
+
+pub type Ledger {
+  pub readonly written: List<Entry>,  // The policy's premium, and then its endorsements.
+  pub readonly earned: List<Usd>,     // By policy month.
+}
+  // What a policy earns adds up to its net premium.
+  claim @earned.sum(amount => amount.units) == @written.sum(entry => entry.amount.units)
+  claim every entry in @written { entry.at < @earned.size }
+
+pub fn Ledger.net_premium(self) -> Usd {
+  claim result.units == @earned.sum(amount => amount.units)
+
+  @written.sum(entry => entry.amount)
+}
+
+// The premiums were read under a limit, so none of these sums can overflow.
+pub fn book(premium: Usd, curve: Curve, term: Term, changes: Changes) -> Ledger {
+  require changes.fit(term)
+
+  first = Entry { at: 0, amount: premium }
+  var ledger = Ledger { written: [first], earned: spread(first, curve, term) }
+  for entry in changes.endorsements { ledger.endorse(entry, spread(entry, curve, term)) }
+  ledger
+}
+
+// Returns what an entry earns in each month from its own to the end of the term.
+fn spread(entry: Entry, curve: Curve, term: Term) -> List<Usd> {
+  require entry.at < term.months
+
+  rest = Term { first: term.month(entry.at), months: term.months - entry.at }
+  earning.spread(entry.amount, earning.usable_curve(curve, rest), rest)
+    else panic("a usable curve has weight in the term")
+}
+
+fn Ledger.endorse(edit self, entry: Entry, shares: [Usd]) {
+  for offset, share in shares { @earned[entry.at + offset] += share }
+  @written.push(entry)
+}

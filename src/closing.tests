@@ -28,6 +28,8 @@ fn with_tool(scene: fn()) {
 
 fn write_policies(name: Str, rows: Str) { write_file(name, samples.policies_header + rows) }
 
+fn write_changes(rows: Str) { write_file("changes.csv", samples.changes_header + rows) }
+
 fn run(arguments: Str) -> CommandResult {
   run_command("--curves curves.csv --phrases phrases.csv {arguments}")
 }
@@ -71,5 +73,51 @@ test "there has to be a policies file, and each has to be readable" with scenari
     expect run("--csv policies").exit_code == 2
     expect run("jan.csv may.csv")
       == CommandResult { exit_code: 2, stderr: "seasonal: may.csv: no such file or folder\n" }
+  })
+}
+
+test "endorsements are in the schedule, with one row for each month" with scenarios {
+  with_tool(() => {
+    write_policies(
+      "p.csv",
+      """
+        E1,Marine,2027-07-15,6,580.00,Boat
+        E2,Marine,2027-09-01,5,160.00,Boat
+        E3,Marine,2027-12-01,3,100.00,Boat
+        """,
+    )
+    write_changes("""
+      E2,2027-12-31,endorsement,10.00
+      E1,2027-10-05,endorsement,-25.00
+      E1,2027-09-30,endorsement,0.05
+      E1,2027-09-01,endorsement,0.05
+      E3,2028-02-29,endorsement,7.00
+      """)
+    expect run("--changes changes.csv --csv schedule p.csv") == prints("""
+      policy,line,month,earned
+      E1,Marine,2027-07,220.00
+      E1,Marine,2027-08,200.00
+      E1,Marine,2027-09,110.08
+      E1,Marine,2027-10,20.02
+      E1,Marine,2027-11,5.00
+      E1,Marine,2027-12,0.00
+      E2,Marine,2027-09,110.00
+      E2,Marine,2027-10,40.00
+      E2,Marine,2027-11,10.00
+      E2,Marine,2027-12,5.00
+      E2,Marine,2028-01,5.00
+      E3,Marine,2027-12,33.32
+      E3,Marine,2028-01,33.36
+      E3,Marine,2028-02,40.32
+      """)
+  })
+}
+
+test "a changes file may have no rows, but has to be there" with scenarios {
+  with_tool(() => {
+    expect run("--changes changes.csv jan.csv")
+      == CommandResult { exit_code: 2, stderr: "seasonal: changes.csv: no such file or folder\n" }
+    write_changes("")
+    expect run("--changes changes.csv jan.csv") == run("jan.csv")
   })
 }

@@ -1,4 +1,4 @@
-// seasonal --curves FILE --phrases FILE [--csv TABLE] POLICIES...
+// seasonal --curves FILE --phrases FILE [--changes FILE] [--csv TABLE] POLICIES...
 //
 // Reads the files and prints the report. The rules are in the other modules, which use no
 // ports.
@@ -6,6 +6,8 @@ import cli
 import io
 import system
 import ./assessing
+import ./booking
+import ./changes
 import ./curves
 import ./phrases
 import ./policies
@@ -18,6 +20,7 @@ data Options {
   policies: Files,
   curves: cli.File,        // a CSV file with the columns curve and jan to dec, in basis points
   phrases: cli.File,       // a CSV file with the columns phrase, kind (risk or negating) and curve
+  changes: cli.File?,      // a CSV file with the columns policy, date, kind and premium
   csv: report.TableName?,  // print just this table, as CSV
 }
 
@@ -35,6 +38,15 @@ fn make_report(options: Options) -> Text {
     policies.read returned written and phrases.read returned searched
   }
 
+  // So are the changes that were read, if there's a file of them.
+  claim before assessing.assess_all(written, changed, _) {
+    if options.changes is none {
+      changed.is_empty()
+    } else {
+      changes.read(_, written) returned changed
+    }
+  }
+
   claim before report.as_text(shown) { assessing.assess_all returned shown }
   claim before report.as_csv(shown, _) { assessing.assess_all returned shown }
   claim if succeeds {
@@ -44,7 +56,13 @@ fn make_report(options: Options) -> Text {
   curves_by_name = load(options.curves).parse(curves.read)
   phrase_list = load(options.phrases).parse(text => phrases.read(text, curves_by_name))
   written = policies.read(options.policies.map(load))
-  assessments = assessing.assess_all(written, Map(), phrase_list)
+  changes_by_id = if options.changes is some(file) {
+    load(file).parse(text => changes.read(text, written))
+  } else {
+    Map<Text, booking.Changes>()
+  }
+
+  assessments = assessing.assess_all(written, changes_by_id, phrase_list)
   if options.csv is some(table) {
     report.as_csv(assessments, table)
   } else {

@@ -1,6 +1,7 @@
 // Compares the whole program with a slow model. The model is written from the rules, and calls
 // none of the program's code.
 import csv
+import random
 import server/scenarios { run_command }
 import ./main
 import ./samples
@@ -11,6 +12,9 @@ type Year = Int where 2026 <= it <= 2029
 type Month = Int where 1 <= it <= 12
 type Months = Int where 1 <= it <= 40
 
+// `when` picks one of the policy's months.
+data Change { when: u8, cents: i32 }
+
 data Written {
   line: Line,
   year: Year,
@@ -18,6 +22,17 @@ data Written {
   months: Months,
   cents: i32,
   description: Description,
+  endorsements: List<Change>,
+}
+
+// Returns a policy month as 2027-01.
+fn Written.month_name(self, at: Int) -> Text {
+  "{@year + (@month - 1 + at) / 12}-{((@month - 1 + at) % 12 + 1).zero_pad(2)}"
+}
+
+// Returns the endorsements, each with its policy month.
+fn Written.endorsed(self) -> List<(Int, Int)> {
+  @endorsements.map(change => (Int(change.when) % @months, Int(change.cents)))
 }
 
 // A phrase as the list spells it, and as its plain words. One that negates has no curve.
@@ -156,6 +171,22 @@ fn shares(cents: Int, weights: [Int]) -> List<Int> {
   earned.map(amount => amount * cents.sign())
 }
 
+// What's written and what's earned in each of a policy's months.
+data Amounts { written: List<Int>, earned: List<Int> }
+
+fn Lists.amounts(self, curve: Str, policy: Written) -> Amounts {
+  var written = List.filled(policy.months, 0)
+  var earned = shares(policy.cents, @weights(curve, policy))
+  written[0] = policy.cents
+  for (from, cents) in policy.endorsed() {
+    used = if @weights(curve, policy)[from..].sum() == 0 { "uniform" } else { curve }
+    for at, share in shares(cents, @weights(used, policy)[from..]) { earned[from + at] += share }
+    written[from] += cents
+  }
+
+  Amounts { written, earned }
+}
+
 fn dollars(cents: Int) -> Text {
   "{if cents < 0 { "-" } else { "" }}{cents.abs() / 100}.{(cents.abs() % 100).zero_pad(2)}"
 }
@@ -183,9 +214,9 @@ fn model(lists: Lists, book: [Written]) -> Expected {
     }
 
     line = Text(policy.line.name)
-    expected.policies.push(
-      "{id}|{line}|{dollars(policy.cents)}|{verdict.curve}|{verdict.phrase}|{verdict.reason}"
-    )
+    amounts = lists.amounts(verdict.curve, policy)
+    net = dollars(amounts.written.sum())
+    expected.policies.push("{id}|{line}|{net}|{verdict.curve}|{verdict.phrase}|{verdict.reason}")
     description = one_line(policy.description.typed())
     if is_out_of_season or verdict.phrase == "" {
       expected.review.push("{id}|{verdict.reason}|{description}")
@@ -195,10 +226,10 @@ fn model(lists: Lists, book: [Written]) -> Expected {
       expected.review.push("{id}|also matches {phrase}|{description}")
     }
 
-    for at, cents in shares(policy.cents, lists.weights(verdict.curve, policy)) {
+    for at, cents in amounts.earned {
       year = policy.year + (policy.month - 1 + at) / 12
       month = (policy.month - 1 + at) % 12
-      expected.schedule.push("{id}|{line}|{year}-{(month + 1).zero_pad(2)}|{dollars(cents)}")
+      expected.schedule.push("{id}|{line}|{policy.month_name(at)}|{dollars(cents)}")
       by_line.get_or_insert((line, year), [0; 12])[month] += cents
       all_lines.get_or_insert((Text("All lines"), year), [0; 12])[month] += cents
     }
@@ -233,7 +264,7 @@ fn section(title: Str, headings: Str, rows: [Text]) -> Text {
 }
 
 fn printed(options: Str) -> Text {
-  result = run_command("--curves curves --phrases phrases {options}policies")
+  result = run_command("--curves curves --phrases phrases --changes changes {options}first second")
   expect result.exit_code == 0
   result.stdout
 }
@@ -244,20 +275,42 @@ fn printed_rows(table: Str) -> List<Text> {
 
 fn quoted(cell: Str) -> Text { "\"{cell.replace("\"", "\"\"")}\"" }
 
-fn check_tables(curves_csv: Str, phrases_csv: Str, lists: Lists, book: [Written]) {
+fn policies_csv(book: [Written], from: Int, to: Int) -> Text {
   var input = Text(samples.policies_header)
-  for id, policy in book {
-    input.add(
-      "{id},{policy.line.name},{policy.year}-{policy.month.zero_pad(2)}-28,{policy.months},"
-    )
+  for id in from..to {
+    policy = book[id]
+    input.add("{id},{policy.line.name},{policy.month_name(0)}-28,{policy.months},")
     input.add("{dollars(policy.cents)},{quoted(policy.description.typed())}\n")
   }
 
+  input
+}
+
+fn changes_csv(book: [Written]) -> Text {
+  var rows = List<Text>()
+  for id, policy in book {
+    for (at, cents) in policy.endorsed() {
+      rows.push("{id},{policy.month_name(at)}-15,endorsement,{dollars(cents)}\n")
+    }
+  }
+
+  var rng = random.new(rows.size)
+  rng.shuffle(edit rows)
+  samples.changes_header + rows.join("")
+}
+
+fn check_tables(curves_csv: Str, phrases_csv: Str, lists: Lists, book: [Written]) {
   expected = model(lists, book)
   scenarios.run(
     main.main,
     autostart: false,
-    files: [("curves", curves_csv), ("phrases", phrases_csv), ("policies", input)],
+    files: [
+      ("curves", curves_csv),
+      ("phrases", phrases_csv),
+      ("first", policies_csv(book, 0, book.size / 2)),
+      ("second", policies_csv(book, book.size / 2, book.size)),
+      ("changes", changes_csv(book)),
+    ],
     () => {
       expect printed_rows("policies") == expected.policies
       expect printed_rows("review") == expected.review

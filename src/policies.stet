@@ -12,18 +12,14 @@ data Place { file: Int, line: Int }
 
 // Returns the policies of all the files as one list, in the order given.
 pub fn read(files: [sheet.File]) -> List<Policy> {
-  var policies = List<Policy>(), places_by_id = Map<Text, Place>(), gross_cents: i128 = 0
+  var policies = List<Policy>(), places_by_id = Map<Text, Place>(), gross = Gross {}
   for at, file in files {
     file.parse(text => sheet.each_row(text, columns, row => {
-      policy = read_policy(row)
+      policy = read_policy(row, edit gross)
       if places_by_id.get(policy.id) is some(first) {
         of_file = if first.file == at { "" } else { " of {files[first.file].name}" }
         fail row.mistake("the policy \"{policy.id}\" is also on line {first.line}{of_file}")
       }
-
-      // If the premiums fit with their signs left off, then so does every total in the report.
-      gross_cents += i128(policy.premium.units).abs()
-      if gross_cents > Int.max_value() { fail row.mistake("the premiums are too large to add up") }
 
       places_by_id[policy.id] = Place { file: at, line: row.line }
       policies.push(policy)
@@ -33,23 +29,34 @@ pub fn read(files: [sheet.File]) -> List<Policy> {
   policies
 }
 
-fn read_policy(row: sheet.Row) -> Policy {
+fn read_policy(row: sheet.Row, edit gross: Gross) -> Policy {
   Policy {
     id: row.filled_cell("policy"),
     line: row.filled_cell("line"),
     term: read_term(row),
-    premium: read_premium(row),
+    premium: gross.read_premium(row),
     description: row.cell("description"),
   }
 }
 
-fn read_premium(row: sheet.Row) -> Usd {
+// The sum of the premiums that were read, with their signs left off. If that fits in a Usd, then so
+// does every total in the report.
+pub type Gross { cents: i128 = 0 }
+
+pub fn Gross.of(written: [Policy]) -> Gross {
+  Gross { cents: written.sum(policy => i128(policy.premium.units).abs()) }
+}
+
+// Reads the row's premium, and adds it to the sum.
+pub fn Gross.read_premium(edit self, row: sheet.Row) -> Usd {
   cell = row.cell("premium")
   premium = Usd.read(cell) else fail row.mistake("the premium isn't an amount such as 1200.50")
   if cell.has('e') or cell.has('E') {
     fail row.mistake("the premium has an exponent, so a spreadsheet may have rounded it")
   }
 
+  @cents += i128(premium.units).abs()
+  if @cents > Int.max_value() { fail row.mistake("the premiums are too large to add up") }
   premium
 }
 

@@ -11,6 +11,7 @@ pub const phrases_csv: Str = embed "../examples/phrases.csv"
 pub fn phrase_list() -> phrases.PhraseList { phrases.read(phrases_csv, curves.read(curves_csv)) }
 
 pub const policies_header = "policy,line,start,months,premium,description\n"
+pub const changes_header = "policy,date,kind,premium\n"
 
 // Reads rows of a policies file.
 pub fn written(rows: Str) -> List<policies.Policy> {

@@ -5,13 +5,23 @@ import ./earning { Term, Usd }
 // An amount that's written in a policy month, where the first is 0.
 pub data Entry { at: Size, amount: Usd }
 
-pub data Changes { endorsements: List<Entry> = [] }
+// A refund of none stands for all that's unearned.
+pub data Cancellation { at: Size, refund: Usd? }
 
-// Whether each change is in one of the term's months.
-pub fn Changes.fit(self, term: Term) -> Bool { @endorsements.all(entry => entry.at < term.months) }
+pub data Changes { endorsements: List<Entry> = [], cancellation: Cancellation? = none }
+
+// Returns how many months the policy runs for.
+pub fn Changes.months(self, term: Term) -> Int {
+  if @cancellation is some(cancellation) { cancellation.at + 1 } else { term.months }
+}
+
+// Whether each change is in one of the term's months, and no endorsement follows the cancellation.
+pub fn Changes.fit(self, term: Term) -> Bool {
+  @months(term) <= term.months and @endorsements.all(entry => entry.at < @months(term))
+}
 
 pub type Ledger {
-  pub readonly written: List<Entry>,  // The policy's premium, and then its endorsements.
+  pub readonly written: List<Entry>,  // The policy's premium, its endorsements and its refund.
   pub readonly earned: List<Usd>,     // By policy month.
 }
   // What a policy earns adds up to its net premium.
@@ -31,6 +41,7 @@ pub fn book(premium: Usd, curve: Curve, term: Term, changes: Changes) -> Ledger 
   first = Entry { at: 0, amount: premium }
   var ledger = Ledger { written: [first], earned: spread(first, curve, term) }
   for entry in changes.endorsements { ledger.endorse(entry, spread(entry, curve, term)) }
+  if changes.cancellation is some(cancellation) { ledger.cancel(cancellation) }
   ledger
 }
 
@@ -46,4 +57,11 @@ fn spread(entry: Entry, curve: Curve, term: Term) -> List<Usd> {
 fn Ledger.endorse(edit self, entry: Entry, shares: [Usd]) {
   for offset, share in shares { @earned[entry.at + offset] += share }
   @written.push(entry)
+}
+
+fn Ledger.cancel(edit self, cancellation: Cancellation) {
+  unearned = @earned.split_off(cancellation.at).sum()
+  refund = cancellation.refund else -unearned
+  @earned.push(unearned + refund)
+  @written.push(Entry { at: cancellation.at, amount: refund })
 }

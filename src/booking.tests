@@ -31,3 +31,21 @@ test "each endorsement is rounded by itself" {
   expect shown(booked(Changes { endorsements: [nickel, nickel] }))
     == "160.10: 110.08 40.02 10.00 0.00 0.00"
 }
+
+fn canceled(at: Size, refund: Usd?, endorsements: List<Entry> = []) -> Text {
+  shown(booked(Changes { endorsements, cancellation: Cancellation { at, refund } }))
+}
+
+test "a cancellation's month earns what's unearned and not refunded, and is the last" {
+  expect canceled(1, none) == "110.00: 110.00 0.00"
+  expect canceled(1, -20) == "140.00: 110.00 30.00"
+  expect canceled(1, 0) == "160.00: 110.00 50.00"
+  expect canceled(0, none) == "0.00: 0.00"
+  expect canceled(4, -200) == "-40.00: 110.00 40.00 10.00 0.00 -200.00"
+}
+
+test "what endorsements would have earned is unearned too, even if that's below zero" {
+  expect canceled(2, none, [Entry { at: 1, amount: 25 }]) == "170.00: 110.00 60.00 0.00"
+  expect canceled(2, 0, [Entry { at: 2, amount: 25 }]) == "185.00: 110.00 40.00 35.00"
+  expect canceled(2, none, [Entry { at: 2, amount: -25 }]) == "150.00: 110.00 40.00 0.00"
+}

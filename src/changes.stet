@@ -1,16 +1,18 @@
 // Reads the changes that were made to policies after they were written.
 import time
-import ./booking { Changes, Entry }
-import ./earning { Term }
+import ./booking { Cancellation, Changes, Entry }
+import ./earning { Term, Usd }
 import ./policies { Gross, Policy }
 import ./sheet
 
 const columns: [Str; 4] = ["policy", "date", "kind", "premium"]
 
+data Endorsed { id: Text, at: Size, line: Int }
+
 // Returns the changes of each policy that has any, by its id.
 pub fn read(text: Str, written: [Policy]) -> Map<Text, Changes> {
   terms_by_id = Map.of(written, policy => (policy.id, policy.term))
-  var by_id = Map<Text, Changes>(), gross = Gross.of(written)
+  var by_id = Map<Text, Changes>(), endorsed = List<Endorsed>(), gross = Gross.of(written)
   sheet.each_row(text, columns, row => {
     id = row.filled_cell("policy")
     term = terms_by_id.get(id) else fail row.mistake("there's no policy \"{id}\"")
@@ -20,12 +22,41 @@ pub fn read(text: Str, written: [Policy]) -> Map<Text, Changes> {
       "endorsement" => {
         if row.cell("premium").is_empty() { fail row.mistake("an endorsement needs a premium") }
         changes.endorsements.push(Entry { at, amount: gross.read_premium(row) })
+        endorsed.push(Endorsed { id, at, line: row.line })
       }
-      else => fail row.mistake("the kind isn't \"endorsement\"")
+      "cancellation" => {
+        if changes.cancellation is not none {
+          fail row.mistake("the policy \"{id}\" already has a cancellation")
+        }
+
+        changes.cancellation = Cancellation { at, refund: read_refund(row, edit gross) }
+      }
+      else => fail row.mistake("the kind isn't \"endorsement\" or \"cancellation\"")
     }
   })
 
+  // A cancellation may be further down the file than an endorsement that it rules out.
+  for endorsement in endorsed {
+    if by_id[endorsement.id].cancellation is some(cancellation)
+        and cancellation.at < endorsement.at {
+      fail sheet.Mistake {
+        line: endorsement.line,
+        message: "the endorsement is in a later month than its policy's cancellation",
+      }
+    }
+  }
+
   by_id
+}
+
+fn read_refund(row: sheet.Row, edit gross: Gross) -> Usd? {
+  if row.cell("premium").is_empty() { return none }
+  refund = gross.read_premium(row)
+  if refund > 0 {
+    fail row.mistake("a cancellation's premium is its refund, so it can't be above zero")
+  }
+
+  refund
 }
 
 // Returns the policy month that the row's date is in.

@@ -22,7 +22,13 @@ test "a bad change is refused on its line" {
   (row, message) = each(
     (",2027-04-01,endorsement,5", "the column \"policy\" is empty"),
     ("a,2027-04-01,endorsement,5", "there's no policy \"a\""),
-    ("A,2027-04-01,renewal,5", "the kind isn't \"endorsement\""),
+    ("A,2027-04-01,renewal,5", "the kind isn't \"endorsement\" or \"cancellation\""),
+    ("A,2027-09-01,cancellation,", outside),
+    ("A,2027-04-01,cancellation,all", "the premium isn't an amount such as 1200.50"),
+    (
+      "A,2027-04-01,cancellation,0.01",
+      "a cancellation's premium is its refund, so it can't be above zero",
+    ),
     ("A,2027-04-31,endorsement,5", "the date isn't one such as 2027-01-31"),
     ("A,2027-04,endorsement,5", "the date isn't one such as 2027-01-31"),
     ("A,2027-02-28,endorsement,5", outside),
@@ -41,8 +47,34 @@ test "a bad change is refused on its line" {
 test "the limit on premiums covers the policies and the changes together" {
   the_rest = "A,2027-04-01,endorsement,-92233720368547558.07\n"
   expect read_rows(the_rest).size == 1
-  expect read_rows(the_rest + "B,2027-04-01,endorsement,{each("0.01", "-0.01")}") fails Mistake {
+  expect read_rows(the_rest + "B,2027-04-01,cancellation,").size == 2
+  one_cent_more = each("endorsement,0.01", "endorsement,-0.01", "cancellation,-0.01")
+  expect read_rows(the_rest + "B,2027-04-01,{one_cent_more}") fails Mistake {
     line: 3,
     message: "the premiums are too large to add up",
   }
+}
+
+test "an empty refund isn't the same as one of zero" {
+  by_id = read_rows("A,2027-03-01,cancellation, \nB,2027-08-31,cancellation,0")
+  expect by_id["A"].cancellation == Cancellation { at: 0, refund: none }
+  expect by_id["B"].cancellation == Cancellation { at: 5, refund: Usd.units(0) }
+}
+
+test "a policy's second cancellation in the file is the mistake, whatever its date" {
+  rows = "A,2027-05-01,cancellation,\nA,2027-{each("04", "05", "06")}-01,cancellation,"
+  expect read_rows(rows) fails Mistake {
+    line: 3,
+    message: "the policy \"A\" already has a cancellation",
+  }
+}
+
+test "an endorsement after its cancellation's month is the mistake, wherever it is in the file" {
+  cancellation = "A,2027-05-01,cancellation,\n"
+  late = "A,2027-06-01,endorsement,5\n"
+  message = "the endorsement is in a later month than its policy's cancellation"
+  expect read_rows(late + cancellation) fails Mistake { line: 2, message }
+  expect read_rows(cancellation + late) fails Mistake { line: 3, message }
+  expect read_rows(cancellation + "A,2027-05-31,endorsement,5\nB,2027-06-01,endorsement,5").size
+    == 2
 }

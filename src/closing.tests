@@ -121,3 +121,58 @@ test "a changes file may have no rows, but has to be there" with scenarios {
     expect run("--changes changes.csv jan.csv") == run("jan.csv")
   })
 }
+
+test "a cancellation's month is the policy's last in the schedule" with scenarios {
+  with_tool(() => {
+    write_policies(
+      "p.csv",
+      """
+        C1,Marine,2027-05-10,12,1000.00,Boat
+        C2,Marine,2027-10-01,12,1000.00,Boat
+        C3,Liability,2027-11-01,5,1000.00,Snow plowing
+        C4,Marine,2027-06-01,3,620.00,Boat
+        C5,Marine,2027-06-01,3,620.00,Boat
+        """,
+    )
+    write_changes("""
+      C1,2027-08-10,cancellation,
+      C2,2027-12-01,cancellation,-900.00
+      C3,2027-11-01,cancellation,
+      C4,2027-07-20,cancellation,-500.00
+      C4,2027-07-25,endorsement,42.00
+      C5,2027-07-01,cancellation,0
+      """)
+    expect run("--changes changes.csv --csv schedule p.csv") == prints("""
+      policy,line,month,earned
+      C1,Marine,2027-05,140.00
+      C1,Marine,2027-06,200.00
+      C1,Marine,2027-07,220.00
+      C1,Marine,2027-08,0.00
+      C2,Marine,2027-10,40.00
+      C2,Marine,2027-11,10.00
+      C2,Marine,2027-12,50.00
+      C3,Liability,2027-11,0.00
+      C4,Marine,2027-06,200.00
+      "C4","Marine","2027-07","-38.00"
+      C5,Marine,2027-06,200.00
+      C5,Marine,2027-07,420.00
+      """)
+  })
+}
+
+test "a mistake in the changes is named, and nothing is reported" with scenarios {
+  (rows, message) = each(
+    (
+      "M1,2027-10-01,endorsement,50.00\nM1,2027-09-30,cancellation,",
+      "line 2: the endorsement is in a later month than its policy's cancellation",
+    ),
+    (
+      "L1,2027-12-31,endorsement,50.00\nM1,2028-01-01,cancellation,",
+      "line 3: the date is outside the policy's months, 2027-01 to 2027-12",
+    ),
+  )
+  with_tool(() => {
+    write_changes(rows)
+    expect run("--changes changes.csv --csv schedule jan.csv") == refuses("changes.csv: {message}")
+  })
+}

@@ -14,6 +14,7 @@ type Months = Int where 1 <= it <= 40
 
 // `when` picks one of the policy's months.
 data Change { when: u8, cents: i32 }
+data Ending { when: u8, refunded_cents: u32? }
 
 data Written {
   line: Line,
@@ -23,6 +24,7 @@ data Written {
   cents: i32,
   description: Description,
   endorsements: List<Change>,
+  cancellation: Ending?,
 }
 
 // Returns a policy month as 2027-01.
@@ -30,9 +32,13 @@ fn Written.month_name(self, at: Int) -> Text {
   "{@year + (@month - 1 + at) / 12}-{((@month - 1 + at) % 12 + 1).zero_pad(2)}"
 }
 
+fn Written.last_month(self) -> Int {
+  if @cancellation is some(ending) { Int(ending.when) % @months } else { @months - 1 }
+}
+
 // Returns the endorsements, each with its policy month.
 fn Written.endorsed(self) -> List<(Int, Int)> {
-  @endorsements.map(change => (Int(change.when) % @months, Int(change.cents)))
+  @endorsements.map(change => (Int(change.when) % (@last_month() + 1), Int(change.cents)))
 }
 
 // A phrase as the list spells it, and as its plain words. One that negates has no curve.
@@ -184,6 +190,15 @@ fn Lists.amounts(self, curve: Str, policy: Written) -> Amounts {
     written[from] += cents
   }
 
+  if policy.cancellation is some(ending) {
+    last = policy.last_month()
+    unearned = written.sum() - earned[..last].sum()
+    refunded = if ending.refunded_cents is some(cents) { Int(cents) } else { unearned }
+    written[last] -= refunded
+    earned[last] = unearned - refunded
+    earned.truncate(last + 1)
+  }
+
   Amounts { written, earned }
 }
 
@@ -291,6 +306,11 @@ fn changes_csv(book: [Written]) -> Text {
   for id, policy in book {
     for (at, cents) in policy.endorsed() {
       rows.push("{id},{policy.month_name(at)}-15,endorsement,{dollars(cents)}\n")
+    }
+
+    if policy.cancellation is some(ending) {
+      premium = ending.refunded_cents.map(cents => dollars(-Int(cents))) else ""
+      rows.push("{id},{policy.month_name(policy.last_month())}-01,cancellation,{premium}\n")
     }
   }
 

@@ -34,6 +34,21 @@ pub fn Ledger.net_premium(self) -> Usd {
   @written.sum(entry => entry.amount)
 }
 
+// These three take any policy month, even one before the policy starts or after it ends.
+pub fn Ledger.written_in(self, at: Int) -> Usd {
+  @written.sum(entry => if entry.at == at { entry.amount } else { 0 })
+}
+
+pub fn Ledger.earned_in(self, at: Int) -> Usd {
+  if 0 <= at < @earned.size { @earned[at] } else { 0 }
+}
+
+pub fn Ledger.unearned_after(self, at: Int) -> Usd {
+  if at < 0 { return 0 }
+  written = @written.sum(entry => if entry.at <= at { entry.amount } else { 0 })
+  written - @earned.first_items(at + 1).sum()
+}
+
 // The premiums were read under a limit, so none of these sums can overflow.
 pub fn book(premium: Usd, curve: Curve, term: Term, changes: Changes) -> Ledger {
   require changes.fit(term)

@@ -1,5 +1,6 @@
 // The example curves and phrases, for the tests of other modules.
 import ./assessing
+import ./changes
 import ./curves
 import ./phrases
 import ./policies
@@ -18,7 +19,8 @@ pub fn written(rows: Str) -> List<policies.Policy> {
   policies.read([sheet.File { name: "policies.csv", text: policies_header + rows }])
 }
 
-// Assesses rows of a policies file.
-pub fn assessed(rows: Str) -> List<assessing.Assessment> {
-  assessing.assess_all(written(rows), Map(), phrase_list())
+// Assesses rows of a policies file, with any rows of a changes file.
+pub fn assessed(rows: Str, changed: Str = "") -> List<assessing.Assessment> {
+  book = written(rows)
+  assessing.assess_all(book, changes.read(changes_header + changed, book), phrase_list())
 }

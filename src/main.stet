@@ -1,10 +1,11 @@
-// seasonal --curves FILE --phrases FILE [--changes FILE] [--csv TABLE] POLICIES...
+// seasonal --curves FILE --phrases FILE [--changes FILE] [--as-of MONTH] [--csv TABLE] POLICIES...
 //
 // Reads the files and prints the report. The rules are in the other modules, which use no
 // ports.
 import cli
 import io
 import system
+import time
 import ./assessing
 import ./booking
 import ./changes
@@ -21,12 +22,15 @@ data Options {
   curves: cli.File,        // a CSV file with the columns curve and jan to dec, in basis points
   phrases: cli.File,       // a CSV file with the columns phrase, kind (risk or negating) and curve
   changes: cli.File?,      // a CSV file with the columns policy, date, kind and premium
+  as_of: time.YearMonth?,  // add the unearned reserve for a month, such as 2027-06
   csv: report.TableName?,  // print just this table, as CSV
-}
+} where csv is not some(:reserve) or as_of is not none, "--csv reserve needs --as-of"
 
 type Files = List<cli.File> where it.size > 0
 
-Options is cli.Cli { policies as "POLICIES", csv as "--csv" }
+Options is cli.Cli {
+  policies as "POLICIES", as_of as "--as-of MONTH", csv as "--csv"
+}
 
 fn load(file: cli.File) -> sheet.File {
   sheet.File { name: file.text(), text: io.read_text(file.path()) }
@@ -47,8 +51,8 @@ fn make_report(options: Options) -> Text {
     }
   }
 
-  claim before report.as_text(shown) { assessing.assess_all returned shown }
-  claim before report.as_csv(shown, _) { assessing.assess_all returned shown }
+  claim before report.as_text(shown, _) { assessing.assess_all returned shown }
+  claim before report.as_csv(shown, _, _) { assessing.assess_all returned shown }
   claim if succeeds {
     report.as_text returned result or report.as_csv returned result
   }
@@ -64,9 +68,9 @@ fn make_report(options: Options) -> Text {
 
   assessments = assessing.assess_all(written, changes_by_id, phrase_list)
   if options.csv is some(table) {
-    report.as_csv(assessments, table)
+    report.as_csv(assessments, table, options.as_of)
   } else {
-    report.as_text(assessments)
+    report.as_text(assessments, options.as_of)
   }
 }
 

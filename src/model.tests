@@ -213,10 +213,13 @@ data Expected {
   schedule: List<Text> = [],
   totals: List<Text> = [],
   all_lines: List<Text> = [],
+  as_of: Text,
+  reserve: List<Text> = [],
+  whole_reserve: Text = "",
 }
 
-fn model(lists: Lists, book: [Written]) -> Expected {
-  var expected = Expected {}
+fn model(lists: Lists, book: [Written], as_of: Str) -> Expected {
+  var expected = Expected { as_of }, postings = List<Posting>()
   var by_line = Map<(Text, Int), [Int; 12]>(), all_lines = Map<(Text, Int), [Int; 12]>()
   for id, policy in book {
     var verdict = lists.verdict_on(policy.description)
@@ -245,12 +248,44 @@ fn model(lists: Lists, book: [Written]) -> Expected {
       year = policy.year + (policy.month - 1 + at) / 12
       month = (policy.month - 1 + at) % 12
       expected.schedule.push("{id}|{line}|{policy.month_name(at)}|{dollars(cents)}")
+      postings.push(Posting {
+        line,
+        month: policy.month_name(at),
+        written: amounts.written[at],
+        earned: cents,
+      })
+
       by_line.get_or_insert((line, year), [0; 12])[month] += cents
       all_lines.get_or_insert((Text("All lines"), year), [0; 12])[month] += cents
     }
   }
 
+  for line in Set.of(book.map(policy => Text(policy.line.name))).keys().sorted() {
+    expected.reserve.push(
+      reserve_row(line, postings.filter(posting => posting.line == line), as_of)
+    )
+  }
+
+  expected.whole_reserve = reserve_row("All lines", postings, as_of)
   Expected { ..expected, totals: total_rows(by_line), all_lines: total_rows(all_lines) }
+}
+
+// What one policy writes and earns in a month. Months sort as their names do.
+data Posting { line: Text, month: Text, written: Int, earned: Int }
+
+fn reserve_row(line: Str, postings: [Posting], as_of: Str) -> Text {
+  during = postings.filter(posting => posting.month == as_of)
+  cents = [
+    postings
+      .filter(posting => posting.month < as_of)
+      .sum(posting => posting.written - posting.earned),
+    during.sum(posting => posting.written),
+    during.sum(posting => posting.earned),
+    postings
+      .filter(posting => posting.month <= as_of)
+      .sum(posting => posting.written - posting.earned),
+  ]
+  "{line}|{cents.map(dollars).join("|")}"
 }
 
 fn total_rows(sums: Map<(Text, Int), [Int; 12]>) -> List<Text> {
@@ -270,6 +305,11 @@ fn Expected.report(self) -> List<Text> {
     section("Policies", "policy line premium curve phrase reason", @policies),
     section("Earned by line of business", "line year {months} total", @totals + @all_lines),
     section("For review", "policy reason description", @review),
+    section(
+      "Reserve at {@as_of}",
+      "line opening written earned closing",
+      @reserve + [@whole_reserve],
+    ),
   ]
   sections.join("\n\n").lines().map(line => one_line(line.replace("|", " ")))
 }
@@ -284,8 +324,9 @@ fn printed(options: Str) -> Text {
   result.stdout
 }
 
-fn printed_rows(table: Str) -> List<Text> {
-  csv.rows(printed("--csv {table} "), ',')[1..].map(row => row.map(csv.unescape_formula).join("|"))
+fn printed_rows(table: Str, options: Str = "") -> List<Text> {
+  csv.rows(printed("--csv {table} {options}"), ',')[1..]
+    .map(row => row.map(csv.unescape_formula).join("|"))
 }
 
 fn quoted(cell: Str) -> Text { "\"{cell.replace("\"", "\"\"")}\"" }
@@ -319,8 +360,11 @@ fn changes_csv(book: [Written]) -> Text {
   samples.changes_header + rows.join("")
 }
 
-fn check_tables(curves_csv: Str, phrases_csv: Str, lists: Lists, book: [Written]) {
-  expected = model(lists, book)
+fn check_tables(curves_csv: Str, phrases_csv: Str, lists: Lists, book: [Written], when: u8) {
+  // The reserve's month is near the first policy's own, so that there's usually something in it.
+  as_of = book.first().map(policy => policy.month_name(Int(when) % (policy.last_month() + 3)))
+    else "2027-06"
+  expected = model(lists, book, as_of)
   scenarios.run(
     main.main,
     autostart: false,
@@ -336,13 +380,14 @@ fn check_tables(curves_csv: Str, phrases_csv: Str, lists: Lists, book: [Written]
       expect printed_rows("review") == expected.review
       expect printed_rows("schedule") == expected.schedule
       expect printed_rows("totals") == expected.totals
-      expect printed("").lines().map(one_line) == expected.report()
+      expect printed_rows("reserve", "--as-of {as_of} ") == expected.reserve
+      expect printed("--as-of {as_of} ").lines().map(one_line) == expected.report()
     },
   )
 }
 
-test "every table matches the model" (book: List<Written>) with scenarios {
-  check_tables(samples.curves_csv, samples.phrases_csv, example_lists(), book)
+test "every table matches the model" (book: List<Written>, when: u8) with scenarios {
+  check_tables(samples.curves_csv, samples.phrases_csv, example_lists(), book, when)
 }
 
 // A curve, as the points that some months are given. Its peak gets whatever is left of 10,000.
@@ -375,6 +420,7 @@ test "every table matches the model, whatever the curves and phrases" (
   shapes: [Shape; 3],
   excerpts: [Excerpt; 10],
   book: List<Written>,
+  when: u8,
 ) with scenarios {
   var lists = built_in, curves_csv = "curve,jan,feb,mar,apr,may,jun,jul,aug,sep,oct,nov,dec\n"
   for at, shape in shapes {
@@ -399,5 +445,5 @@ test "every table matches the model, whatever the curves and phrases" (
     phrases_csv.add("{quoted(phrase.text)},{meaning}\n")
   }
 
-  check_tables(curves_csv, phrases_csv, lists, book)
+  check_tables(curves_csv, phrases_csv, lists, book, when)
 }

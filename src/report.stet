@@ -1,33 +1,45 @@
 // Lays the results out as tables.
 import csv
+import time
 import unicode
 import ./assessing { Assessment }
 import ./curves
+import ./reserve { Movement }
 import ./totals { Calendar }
 
-pub type TableName = policies | schedule | totals | review
+pub type TableName = policies | schedule | totals | review | reserve
 
 type Kind = words | figures
 data Column { heading: Text, kind: Kind = :words }
 data Table { columns: List<Column>, rows: List<List<Text>> }
 
 // Returns the report for a person to read.
-pub fn as_text(assessments: [Assessment]) -> Text {
-  sections: List<Text> = [
+pub fn as_text(assessments: [Assessment], as_of: time.YearMonth?) -> Text {
+  var sections: List<Text> = [
     section("Policies", policies_table(assessments)),
     section("Earned by line of business", totals_table(assessments, with_all_lines: true)),
     section("For review", review_table(assessments)),
   ]
+  if as_of is some(month) {
+    sections.push(
+      section("Reserve at {month}", reserve_table(assessments, month, with_all_lines: true))
+    )
+  }
+
   sections.join("\n")
 }
 
 // Returns one table as CSV. A cell that a spreadsheet would run as a formula gets a ' before it.
-pub fn as_csv(assessments: [Assessment], name: TableName) -> Text {
+pub fn as_csv(assessments: [Assessment], name: TableName, as_of: time.YearMonth?) -> Text {
   table = match name {
     :policies => policies_table(assessments)
     :schedule => schedule_table(assessments)
     :totals => totals_table(assessments, with_all_lines: false)  // So that a column can be summed.
     :review => review_table(assessments)
+    :reserve => {
+      month = as_of else panic("the options have --as-of if they ask for the reserve")
+      reserve_table(assessments, month, with_all_lines: false)
+    }
   }
 
   var writer = csv.Writer.for_people(',', line_ending: :lf)
@@ -108,6 +120,33 @@ fn calendar_rows(line: Str, calendar: Calendar) -> List<List<Text>> {
     labels: List<Text> = [line, "{year}"]
     labels + amounts.map(amount => amount.text()) + [amounts.sum().text()]
   })
+}
+
+fn reserve_table(assessments: [Assessment], month: time.YearMonth, with_all_lines: Bool) -> Table {
+  sums = reserve.add_up(assessments, month)
+  var rows = sums.by_line.keys().sorted().map(line => reserve_row(line, sums.by_line[line]))
+  if with_all_lines { rows.push(reserve_row("All lines", sums.all_lines)) }
+
+  Table {
+    columns: [
+      words("line"),
+      figures("opening"),
+      figures("written"),
+      figures("earned"),
+      figures("closing"),
+    ],
+    rows,
+  }
+}
+
+fn reserve_row(line: Str, movement: Movement) -> List<Text> {
+  [
+    line,
+    movement.opening.text(),
+    movement.written.text(),
+    movement.earned.text(),
+    movement.closing.text(),
+  ]
 }
 
 fn review_table(assessments: [Assessment]) -> Table {

@@ -55,6 +55,36 @@ expect "cents in the schedule" "$(last_column_cents)" "$written_cents"
 run --csv totals
 expect "cents in the totals" "$(last_column_cents)" "$written_cents"
 
+# Each of the 90,000 gets two endorsements. Every other one is canceled in its first month, for a
+# full refund. The long policy is endorsed twenty times, and a second file has one more policy.
+awk 'BEGIN {
+  print "policy,date,kind,premium"
+  for (i = 89999; i >= 0; i--) {
+    date = sprintf("2027-%02d-20", i % 12 + 1)
+    if (i % 2) print "P" i "," date ",cancellation,"
+    print "P" i "," date ",endorsement,10.00"
+    print "P" i "," date ",endorsement,-0.01"
+  }
+  for (year = 2030; year < 2050; year++) print "long," year "-06-01,endorsement,1000.00"
+}' > changes.csv
+printf 'policy,line,start,months,premium,description\nlate,Line 7,2028-01-01,12,5.00,\n' > late.csv
+net_cents=$((45000 * 101000 + 1 + 123456789 + 20 * 100000 + 500))
+
+close() { run --changes changes.csv "$@" late.csv; }
+
+close --csv schedule
+expect "cents in the schedule, with changes" "$(last_column_cents)" "$net_cents"
+
+close --csv totals
+expect "cents in the totals, with changes" "$(last_column_cents)" "$net_cents"
+earned_in_2027=$(awk -F, '$2 == 2027 { sub(/\./, "", $NF); sum += $NF } END { printf "%.0f", sum }' out)
+
+close --as-of 2027-12 --csv reserve
+expect "cents in reserve" "$(last_column_cents)" $((net_cents - 20 * 100000 - 500 - earned_in_2027))
+
+close --as-of 9999-12
+expect "the last reserve" "$(tail -n 1 out | awk '{ print $1, $2, $NF }')" "All lines 0.00"
+
 # A report that couldn't be written mustn't look like a success.
 if [ -w /dev/full ]; then
   code=0

@@ -20,6 +20,11 @@ pub type Assessment {
   // The amounts are the policy's own premium and changes, over its own term, by the curve shown.
   claim @changes.fit(@policy.term)
   claim @ledger == booking.book(@policy.premium, @curve, @policy.term, @changes)
+  claim @ledger.earned.size == @changes.months(@policy.term)
+  claim if @changes == Changes {} {
+    earning.spread(@policy.premium, @curve, @policy.term) == @ledger.earned
+      and @ledger.earned.sum(amount => amount.units) == @policy.premium.units
+  }
 
   // That's the chosen curve, unless the chosen one has no weight in the term.
   claim @curve
@@ -108,4 +113,21 @@ spec fn is_doubtful(assessment: Assessment) -> Bool {
     or assessment.curve != assessment.choice.curve
     or earning.has_little_weight(assessment.choice.curve, assessment.policy.term)
     or assessment.rival is not none
+}
+
+// Changes never alter a curve, a phrase, a reason or whether a policy is listed for review.
+pub proof fn changes_alter_only_amounts(
+  written: [Policy],
+  one: Map<Text, Changes>,
+  other: Map<Text, Changes>,
+  phrase_list: PhraseList,
+) {
+  claim if assess_all(written, one, phrase_list) returns these
+      and assess_all(written, other, phrase_list) returns those {
+    every at in 0..written.size {
+      these[at].curve == those[at].curve
+        and these[at].choice == those[at].choice
+        and these[at].rival == those[at].rival
+    }
+  }
 }

@@ -44,7 +44,19 @@ fn Calendar.add_policy(edit self, assessment: Assessment) {
 
   claim @all_cents() == (old self).all_cents() + net_cents(assessment)
 
-  for at, amount in assessment.ledger.earned { @add(assessment.policy.term.month(at), amount) }
+  for at, amount in assessment.ledger.earned {
+    invariant every month: time.YearMonth {
+      @cents(month)
+        == (old self).cents(month)
+          + if months_after_start(assessment, month) < at {
+            earned_in(assessment, month)
+          } else {
+            0
+          }
+    }
+
+    @add(assessment.policy.term.month(at), amount)
+  }
 }
 
 fn Calendar.add(edit self, month: time.YearMonth, amount: Usd) {
@@ -75,12 +87,12 @@ spec fn net_cents(assessment: Assessment) -> Int {
 }
 
 // The cents that a policy earns in a calendar month.
-spec fn earned_in(assessment: Assessment, month: time.YearMonth) -> Int {
+pub spec fn earned_in(assessment: Assessment, month: time.YearMonth) -> Int {
   at = months_after_start(assessment, month)
   if 0 <= at < assessment.ledger.earned.size { assessment.ledger.earned[at].units } else { 0 }
 }
 
-spec fn months_after_start(assessment: Assessment, month: time.YearMonth) -> Int {
+pub spec fn months_after_start(assessment: Assessment, month: time.YearMonth) -> Int {
   first = assessment.policy.term.first
   (month.year - first.year) * 12 + month.month - first.month
 }

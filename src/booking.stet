@@ -192,12 +192,9 @@ pub proof fn later_changes_alter_nothing(
     known_by_then(premium, curve, term, other, that, at)
     spec months = (at + 1).clamp(0, term.months)
     prove every month in 0..months { this.earned[month].units == that.earned[month].units }
-    prove this.earned[..months] == that.earned[..months]
   } else {
     // No change can follow a cancellation.
     prove one.endorsed_by(at) == one.endorsements and other.endorsed_by(at) == other.endorsements
-    prove one == other
-    prove this == that
   }
 }
 

@@ -237,6 +237,41 @@ test "the reserve can be printed as CSV" with scenarios {
   })
 }
 
+// Changes one byte of the example's changes, or cuts the file short there.
+test "damaged changes get a report or a named mistake" (position: u8, new_byte: Ascii?)
+    with scenarios {
+  var contents = copy samples.changes_csv.bytes
+  at = Int(position) % contents.size
+  if new_byte is some(byte) { contents[at] = byte } else { contents.truncate(at) }
+  with_tool(() => {
+    write_file("policies.csv", samples.policies_csv)
+    write_file("changes.csv", contents)
+    result = run("--changes changes.csv --as-of 2027-06 policies.csv")
+    if result.exit_code == 0 {
+      expect result.stdout.contains("Reserve at 2027-06") and result.stderr == ""
+    } else {
+      expect result.exit_code == 1
+        and result.stdout == ""
+        and result.stderr.contains("changes.csv: line ")
+    }
+  })
+}
+
+test "the example's reserve" with scenarios {
+  with_tool(() => {
+    write_file("policies.csv", samples.policies_csv)
+    write_file("changes.csv", samples.changes_csv)
+    expect run("--changes changes.csv --as-of 2027-06 policies.csv").stdout.ends_with("""
+      Reserve at 2027-06
+      line       opening  written  earned  closing
+      Liability   373.31  -373.31    0.00     0.00
+      Marine     2842.92    78.00  589.92  2331.00
+      All lines  3216.23  -295.31  589.92  2331.00
+
+      """)
+  })
+}
+
 test "with no policies, the reserve is zero" with scenarios {
   with_tool(() => {
     write_policies("empty.csv", "")

@@ -2,7 +2,6 @@
 import server/scenarios { CommandResult, run_command, start_command, write_file }
 import ./samples
 
-const example_policies: Str = embed "../examples/policies.csv"
 const example_report: Str = embed "../examples/report.txt"
 const lists = "--curves curves.csv --phrases phrases.csv"
 
@@ -14,7 +13,7 @@ fn with_tool(scene: fn()) {
     files: [
       ("curves.csv", samples.curves_csv),
       ("phrases.csv", samples.phrases_csv),
-      ("policies.csv", example_policies),
+      ("policies.csv", samples.policies_csv),
     ],
     scene,
   )

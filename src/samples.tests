@@ -1,4 +1,4 @@
-// The example curves and phrases, for the tests of other modules.
+// The example files, for the tests of other modules.
 import ./assessing
 import ./changes
 import ./curves
@@ -8,6 +8,8 @@ import ./sheet
 
 pub const curves_csv: Str = embed "../examples/curves.csv"
 pub const phrases_csv: Str = embed "../examples/phrases.csv"
+pub const policies_csv: Str = embed "../examples/policies.csv"
+pub const changes_csv: Str = embed "../examples/changes.csv"
 
 pub fn phrase_list() -> phrases.PhraseList { phrases.read(phrases_csv, curves.read(curves_csv)) }
 

@@ -8,7 +8,7 @@ pub type Calendar { pub readonly years: Map<time.Year, [Usd; 12]> = Map() }
 
 pub data Totals { by_line: Map<Text, Calendar>, all_lines: Calendar }
 
-// `policies.read` refuses premiums that could make these sums overflow.
+// The premiums were read under a limit, so none of these sums can overflow.
 pub fn add_up(assessments: [Assessment]) -> Totals {
   // Each month of each line holds just what that line's policies earn in it.
   claim every line: Text, month: time.YearMonth {

@@ -39,5 +39,5 @@
 - An endorsement in its policy's cancellation month is accepted, even if its day is later. All of it is unearned.
 - An endorsement that's later than its cancellation is named only once the rest of the changes file has no mistake.
 - With no policies, the reserve in the text report has just "All lines", at zero. `--as-of` has no effect on the other CSV tables.
-- Totals are reported by line and then year. The CSV totals leave out "All lines", so that a column can be summed.
+- Totals are reported by line and then year.
 - In CSV output, a cell that a spreadsheet would run as a formula gets a `'` before it. A row with a semicolon or a negative amount is all in quotes.

@@ -1,6 +1,6 @@
 # seasonal
 
-Gives each written policy a seasonal earning curve, chosen by the phrases in its coverage description, and spreads its premium over its months. It reports each policy's curve and the phrase that chose it, the monthly earned totals by line of business, and the policies to review.
+Gives each written policy a seasonal earning curve, chosen by the phrases in its coverage description, and spreads its premium over its months. It reports each policy's curve and the phrase that chose it, the monthly earned totals by line of business, and the policies to review. It also books endorsements and cancellations, and works out the unearned reserve at a month's end.
 
 ## Running it
 Build it with `stet release -o out/seasonal`. Then:
@@ -27,18 +27,31 @@ L-201   also matches all year  Snow plowing for driveways. Office is open all ye
 L-202   no phrase matched      Corner bakery
 ```
 
-To print one table as CSV, add `--csv policies`, `--csv totals` or `--csv review`. `--csv schedule` lists what each policy earns in each of its months.
+To close a month, give it all your policies files, and add `--changes examples/changes.csv --as-of 2027-06`. The tables then include the changes, and one more comes last:
+
+```text
+Reserve at 2027-06
+line       opening  written  earned  closing
+Liability   373.31  -373.31    0.00     0.00
+Marine     2842.92    78.00  589.92  2331.00
+All lines  3216.23  -295.31  589.92  2331.00
+```
+
+Either option works without the other.
+
+To print one table as CSV, add `--csv policies`, `--csv totals` or `--csv review`. `--csv schedule` lists what each policy earns in each of its months. `--csv reserve` needs `--as-of`. The totals and the reserve leave out `All lines` there, so that a column can be summed.
 
 It exits with 1 for a mistake in a file, which it names with its line, with 2 for a wrong option or a file that it can't read, and with 3 if the report couldn't be written.
 
 ## The files
-All three are CSV in UTF-8 with a header row, as in examples/. Other columns are ignored. You can give several policies files, each with its own header. They're reported as one, in the order given, and an id may appear only once in them all.
+All are CSV in UTF-8 with a header row, as in examples/. Other columns are ignored. You can give several policies files, each with its own header. They're reported as one, in the order given, and an id may appear only once in them all.
 
 | File | Columns |
 |-|-|
 | Curves | `curve`, and `jan` to `dec` in basis points that sum to 10,000. The curve `uniform` is built in. |
 | Phrases | `phrase`, `kind` (`risk` or `negating`), and for a risk phrase its `curve`. "not seasonal" and "year-round" always negate. |
 | Policies | `policy`, `line`, `start` (2027-01-31), `months`, `premium` (1200.50, or negative for a return, but never 1.23E+06) and `description` |
+| Changes | `policy`, `date`, `kind` (`endorsement` or `cancellation`) and `premium`. The rows may come in any order. |
 
 ## The rules
 Phrases match whole words, in any case, and a hyphen counts as a space. A clause ends at a semicolon, a line break or the end of a sentence.
@@ -62,6 +75,14 @@ A policy is listed for review once at most, for the first of these reasons that 
 
 The last two change only the review table. An override is never listed.
 
+## Changes and the reserve
+Only the month of a change's date counts, and it has to be one of the policy's original months.
+
+- An **endorsement** adds its premium, which may be negative. That's spread by itself, from its month to the end of the original term. It uses the curve that the policies table shows, or the uniform one if that has no weight in those months. It can't be in a later month than its policy's cancellation.
+- A **cancellation** ends the policy, and there can be only one. What the policy and its endorsements would have earned from that month on is *unearned*. The premium is the refund, as a negative amount or zero, and if it's empty, all that's unearned is refunded. The month earns what's unearned and not refunded, even out of season or below zero.
+
+The policies table shows the premium net of endorsements and the refund. In the reserve, a policy's premium is `written` in its start's month, and an endorsement or a refund in its own. `closing` is all that's written up to the month's end, less all that's earned by then, and `opening` is the closing of the month before.
+
 NOTES.md has the finer rules, and the open questions for the actuary.
 
 ## Its limits
@@ -71,13 +92,16 @@ NOTES.md has the finer rules, and the open questions for the actuary.
 - An override in one clause makes the whole policy uniform, so "Boat, year-round; snow plowing" is uniform, and isn't listed.
 - The uniform curve is in whole basis points, so its months aren't exactly a twelfth each.
 - Part months aren't prorated. Each policy month earns in the calendar month in which it begins, so a year from 31 March earns from March to February.
+- `--as-of` doesn't cut off the other tables, which still include later policies and changes.
+- The reserve knows only the files that it's given, so give it every month's policies that are still running or that have a change. Two identical endorsements are both booked, and a refund isn't checked against the premium.
 - A start in an early year, such as 0027, is accepted. So is any name for a line: "Marine" and "marine" are totaled apart, and one called "All lines" looks like the grand total.
 
 ## What's proved, and what's only tested
 Proved, for every run that doesn't crash:
 - Every curve's weights sum to 10,000.
-- A policy's earned amounts sum to its premium, and there's one for each month of its term. Each is less than a cent from its exact share, is zero if its month has no weight, and never has the opposite sign to the premium. The leftover cents go to the months that lost the most, and to the earlier month in a tie.
-- A policy earns by the curve that was chosen for it, or by the uniform one if that has no weight in its term. So little weight or a phrase that disagrees never changes a cent.
+- A policy's earned amounts sum to its net premium, and there's one for each month of its term, up to any cancellation's.
+- A premium and each endorsement are spread by themselves, and until any cancellation a month earns the sum of its shares of them. Each share is less than a cent from its exact share, is zero if its month has no weight, and never has the opposite sign to the amount that's spread. The leftover cents go to the months that lost the most, and to the earlier month in a tie.
+- A policy earns by the curve that was chosen for it, or by the uniform one if that has no weight in its term. So little weight or a phrase that disagrees never changes a cent. An endorsement earns by the policy's curve, or by the uniform one if that has no weight in the months that are left.
 - That choice is made from the phrases found in the policy's own description. Finding them, where each lies and whether it's denied is only tested.
 - Given those phrases, a negating phrase that isn't denied, beside a seasonal one, makes the policy uniform, and the two that are named come from one clause. A denied phrase overrides nothing, and isn't a match. Otherwise the longest risk phrase chooses the curve, or the first found of two that are as long. With no risk phrase, the policy is uniform. Measuring a phrase's length is only tested.
 - Given the same phrases, a longest match is found to have one that disagrees exactly when one points to another curve and isn't inside a longer risk phrase. The one that's found ends first, or is the longer of two that end together.
@@ -85,9 +109,12 @@ Proved, for every run that doesn't crash:
 - Cutting keeps all of a clause's ASCII letters and digits, in order, however long it is, and each clause is that whole text as Stet's library puts it in lower case. What the library does to it is only tested, and so are the spaces between words and most other characters.
 - The review table has one row for each policy that matched no phrase, whose chosen curve has no weight or little weight in its term, or whose longest match has a phrase that disagrees, and none for any other. The reason that it prints is only tested.
 - The policies table has a row for each policy, with its id, the curve that it earned by and the phrase that was chosen.
-- Each total for a line and a month is just what that line's policies earn in that month, and the totals add up to the written premium. Putting them in their table is only tested.
-- Every policy that was read is assessed, by the phrase list that was read, and passed on to the report. The report is printed only once all of it is made, and a run that makes one exits with 0 only if it printed it all.
+- A cancellation's month earns just what's unearned and not refunded, which is nothing if the refund was left empty.
+- What a policy writes, earns and holds in reserve for a month doesn't depend on any change in a later month. No change alters its curve, the phrase that was chosen or one that disagrees, which with its term decide whether it's listed for review.
+- Every line has a reserve, whose four figures are the sums of its own policies', and it earns what the totals say. Opening plus written less earned is closing, and closing is zero once all the line's policies have ended. The same holds for all lines together. Putting the figures in their table is only tested.
+- Each total for a line and a month is just what that line's policies earn in that month, and the totals add up to the net premium. Putting them in their table is only tested.
+- Every policy that was read is assessed, by the phrase list that was read and with the changes that were read for its id, and passed on to the report. The report is printed only once all of it is made, and a run that makes one exits with 0 only if it printed it all.
 
-Also only tested: reading the three files and naming their mistakes, the schedule table, the other cells of each table, which tables are printed, and writing the tables as text or CSV. Beside the examples, a slow model checks every cell of every table, on generated curves, phrase lists and policies whose descriptions have capitals, hyphens, denials, abbreviations and line breaks. A script runs the built program on 90,000 policies and 10,000 phrases.
+Also only tested: reading the files and naming their mistakes, the schedule table, the other cells of each table, which tables are printed, and writing the tables as text or CSV. Beside the examples, a slow model checks every cell of every table, on generated curves, phrase lists and policies whose descriptions have capitals, hyphens, denials, abbreviations and line breaks. Those policies come in two files, with endorsements and cancellations in a shuffled order. A script runs the built program on 90,000 policies, 225,000 changes and 10,000 phrases.
 
-Checked at run time: no sum overflows. Premiums that could make one do so are refused as they're read.
+Checked at run time: no sum overflows, and each change is in one of its policy's months. Premiums and changes that would break either are refused as they're read.

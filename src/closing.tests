@@ -28,7 +28,9 @@ fn with_tool(scene: fn()) {
 
 fn write_policies(name: Str, rows: Str) { write_file(name, samples.policies_header + rows) }
 
-fn write_changes(rows: Str) { write_file("changes.csv", samples.changes_header + rows) }
+fn write_changes(rows: Str, name: Str = "changes.csv") {
+  write_file(name, samples.changes_header + rows)
+}
 
 fn run(arguments: Str) -> CommandResult {
   run_command("--curves curves.csv --phrases phrases.csv {arguments}")
@@ -299,5 +301,20 @@ test "the reserve needs a month like 2027-06" with scenarios {
   with_tool(() => {
     result = run("{options} jan.csv")
     expect result.exit_code == 2 and result.stdout == "" and result.stderr.contains("--as-of")
+  })
+}
+
+const boat_rows = """
+  M1,Marine,2027-01-15,12,1000.00,Fishing boat
+  M2,Marine,2027-01-20,12,2000.00,Jet ski
+  """
+
+test "every month's changes file is booked" with scenarios {
+  with_tool(() => {
+    write_policies("p.csv", boat_rows)
+    write_changes("M1,2027-05-01,cancellation,", "may.csv")
+    write_changes("M2,2027-06-10,endorsement,78.00", "jun.csv")
+    expect run("--changes may.csv --changes jun.csv --as-of 2027-06 --csv reserve p.csv")
+      == prints("line,opening,written,earned,closing\nMarine,1560.00,78.00,420.00,1218.00")
   })
 }

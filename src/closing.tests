@@ -2,6 +2,7 @@
 import server/scenarios { CommandResult, run_command, write_file }
 import ./main
 import ./samples
+import ./splitting
 
 const jan_rows = """
   M1,Marine,2027-01-15,12,1000.00,Fishing boat
@@ -316,5 +317,44 @@ test "every month's changes file is booked" with scenarios {
     write_changes("M2,2027-06-10,endorsement,78.00", "jun.csv")
     expect run("--changes may.csv --changes jun.csv --as-of 2027-06 --csv reserve p.csv")
       == prints("line,opening,written,earned,closing\nMarine,1560.00,78.00,420.00,1218.00")
+  })
+}
+
+// Rows that often clash with each other. Two of the largest are over the limit on premiums.
+type Id = Int where 1 <= it <= 2
+type Month = Int where 5 <= it <= 7
+
+table Action     | cells: Str {
+  raise          | "endorsement,78.00"
+  lower          | "endorsement,-50.00"
+  raise_hugely   | "endorsement,50000000000000000.00"
+  cancel         | "cancellation,"
+  cancel_and_pay | "cancellation,-1000.00"
+}
+
+test "changes give the same report or the same mistake, however they're split among files" (
+  changes: List<(Id, Month, Action)>,
+  cuts: List<u8>,
+) with scenarios {
+  rows = changes.map(((id, month, action)) => "M{id},2027-0{month}-01,{action.cells}")
+  parts = splitting.split(rows, cuts)
+  with_tool(() => {
+    write_policies("p.csv", boat_rows)
+    whole = run("{splitting.write_changes([rows])} --as-of 2027-06 p.csv")
+
+    // A mistake moves with its row.
+    var stderr = copy whole.stderr, line = 2
+    for file, part in parts {
+      for at in 0..part.size {
+        if whole.stderr.strip_prefix("seasonal: changes0.csv: line {line}: ") is some(message) {
+          stderr = "seasonal: changes{file}.csv: line {at + 2}: {message}"
+        }
+
+        line += 1
+      }
+    }
+
+    expect run("{splitting.write_changes(parts)} --as-of 2027-06 p.csv")
+      == CommandResult { ..whole, stderr }
   })
 }

@@ -5,6 +5,7 @@ import random
 import server/scenarios { run_command }
 import ./main
 import ./samples
+import ./splitting
 import ./writing { Description }
 
 type Line = auto | marine
@@ -319,12 +320,12 @@ fn section(title: Str, headings: Str, rows: [Text]) -> Text {
 }
 
 fn printed(options: Str) -> Text {
-  result = run_command("--curves curves --phrases phrases --changes changes {options}first second")
+  result = run_command("--curves curves --phrases phrases {options} first second")
   expect result.exit_code == 0
   result.stdout
 }
 
-fn printed_rows(table: Str, options: Str = "") -> List<Text> {
+fn printed_rows(table: Str, options: Str) -> List<Text> {
   csv.rows(printed("--csv {table} {options}"), ',')[1..]
     .map(row => row.map(csv.unescape_formula).join("|"))
 }
@@ -342,25 +343,32 @@ fn policies_csv(book: [Written], from: Int, to: Int) -> Text {
   input
 }
 
-fn changes_csv(book: [Written]) -> Text {
+fn change_rows(book: [Written]) -> List<Text> {
   var rows = List<Text>()
   for id, policy in book {
     for (at, cents) in policy.endorsed() {
-      rows.push("{id},{policy.month_name(at)}-15,endorsement,{dollars(cents)}\n")
+      rows.push("{id},{policy.month_name(at)}-15,endorsement,{dollars(cents)}")
     }
 
     if policy.cancellation is some(ending) {
       premium = ending.refunded_cents.map(cents => dollars(-Int(cents))) else ""
-      rows.push("{id},{policy.month_name(policy.last_month())}-01,cancellation,{premium}\n")
+      rows.push("{id},{policy.month_name(policy.last_month())}-01,cancellation,{premium}")
     }
   }
 
   var rng = random.new(rows.size)
   rng.shuffle(edit rows)
-  samples.changes_header + rows.join("")
+  rows
 }
 
-fn check_tables(curves_csv: Str, phrases_csv: Str, lists: Lists, book: [Written], when: u8) {
+fn check_tables(
+  curves_csv: Str,
+  phrases_csv: Str,
+  lists: Lists,
+  book: [Written],
+  when: u8,
+  cuts: [u8],
+) {
   // The reserve's month is near the first policy's own, so that there's usually something in it.
   as_of = book.first().map(policy => policy.month_name(Int(when) % (policy.last_month() + 3)))
     else "2027-06"
@@ -373,21 +381,22 @@ fn check_tables(curves_csv: Str, phrases_csv: Str, lists: Lists, book: [Written]
       ("phrases", phrases_csv),
       ("first", policies_csv(book, 0, book.size / 2)),
       ("second", policies_csv(book, book.size / 2, book.size)),
-      ("changes", changes_csv(book)),
     ],
     () => {
-      expect printed_rows("policies") == expected.policies
-      expect printed_rows("review") == expected.review
-      expect printed_rows("schedule") == expected.schedule
-      expect printed_rows("totals") == expected.totals
-      expect printed_rows("reserve", "--as-of {as_of} ") == expected.reserve
-      expect printed("--as-of {as_of} ").lines().map(one_line) == expected.report()
+      changes = splitting.write_changes(splitting.split(change_rows(book), cuts))
+      expect printed_rows("policies", changes) == expected.policies
+      expect printed_rows("review", changes) == expected.review
+      expect printed_rows("schedule", changes) == expected.schedule
+      expect printed_rows("totals", changes) == expected.totals
+      expect printed_rows("reserve", "{changes} --as-of {as_of}") == expected.reserve
+      expect printed("{changes} --as-of {as_of}").lines().map(one_line) == expected.report()
     },
   )
 }
 
-test "every table matches the model" (book: List<Written>, when: u8) with scenarios {
-  check_tables(samples.curves_csv, samples.phrases_csv, example_lists(), book, when)
+test "every table matches the model" (book: List<Written>, when: u8, cuts: List<u8>)
+    with scenarios {
+  check_tables(samples.curves_csv, samples.phrases_csv, example_lists(), book, when, cuts)
 }
 
 // A curve, as the points that some months are given. Its peak gets whatever is left of 10,000.
@@ -421,6 +430,7 @@ test "every table matches the model, whatever the curves and phrases" (
   excerpts: [Excerpt; 10],
   book: List<Written>,
   when: u8,
+  cuts: List<u8>,
 ) with scenarios {
   var lists = built_in, curves_csv = "curve,jan,feb,mar,apr,may,jun,jul,aug,sep,oct,nov,dec\n"
   for at, shape in shapes {
@@ -445,5 +455,5 @@ test "every table matches the model, whatever the curves and phrases" (
     phrases_csv.add("{quoted(phrase.text)},{meaning}\n")
   }
 
-  check_tables(curves_csv, phrases_csv, lists, book, when)
+  check_tables(curves_csv, phrases_csv, lists, book, when, cuts)
 }

@@ -16,6 +16,7 @@
 9. A change never alters a cent that's written, earned or held in reserve for a month before its own.
 10. Changes never alter a curve, a phrase, a reason or the review table.
 11. For every line and month, opening plus written less earned is closing, and closing is zero once all the line's policies have ended.
+12. The report is the same however I split my changes among files.
 
 ## Other rules that a user would notice
 - The uniform curve gives January, April, July and October 834 basis points, and the other months 833. So a premium of 1,200.00 earns 100.08 or 99.96 a month.
@@ -37,7 +38,7 @@
 - An amount with a fraction of a cent is refused, and not rounded. So is one with a comma, or with an exponent, such as 1.23E+06.
 - A term has to end by the year 9999, and the premiums of all the policies and changes, without their signs, can't add up to more than 92,233,720,368,547,758.07. A refund that's left empty doesn't count toward that.
 - An endorsement in its policy's cancellation month is accepted, even if its day is later. All of it is unearned.
-- An endorsement that's later than its cancellation is named only once the rest of the changes file has no mistake.
+- An endorsement that's later than its cancellation is named only once the rest of the changes, in all their files, have no mistake.
 - With no policies, the reserve in the text report has just "All lines", at zero. `--as-of` has no effect on the other CSV tables.
 - Totals are reported by line and then year.
 - In CSV output, a cell that a spreadsheet would run as a formula gets a `'` before it. A row with a semicolon or a negative amount is all in quotes.

@@ -37,14 +37,14 @@ Marine     2842.92    78.00  589.92  2331.00
 All lines  3216.23  -295.31  589.92  2331.00
 ```
 
-Either option works without the other.
+Either option works without the other. Give `--changes` once for each file of changes.
 
 To print one table as CSV, add `--csv policies`, `--csv totals` or `--csv review`. `--csv schedule` lists what each policy earns in each of its months. `--csv reserve` needs `--as-of`. The totals and the reserve leave out `All lines` there, so that a column can be summed.
 
 It exits with 1 for a mistake in a file, which it names with its line, with 2 for a wrong option or a file that it can't read, and with 3 if the report couldn't be written.
 
 ## The files
-All are CSV in UTF-8 with a header row, as in examples/. Other columns are ignored. You can give several policies files, each with its own header. They're reported as one, in the order given, and an id may appear only once in them all.
+All are CSV in UTF-8 with a header row, as in examples/. Other columns are ignored. You can give several policies files, each with its own header. They're reported as one, in the order given, and an id may appear only once in them all. Several changes files are likewise booked as one, and the rules for changes hold across them all.
 
 | File | Columns |
 |-|-|
@@ -94,6 +94,7 @@ NOTES.md has the finer rules, and the open questions for the actuary.
 - Part months aren't prorated. Each policy month earns in the calendar month in which it begins, so a year from 31 March earns from March to February.
 - `--as-of` doesn't cut off the other tables, which still include later policies and changes.
 - The reserve knows only the files that it's given, so give it every month's policies that are still running or that have a change. Two identical endorsements are both booked, and a refund isn't checked against the premium.
+- Giving `--changes` the same name twice is a wrong option, but names are compared exactly. So `may.csv` and `./may.csv`, or a copy, count as two files, and their endorsements are booked twice.
 - A start in an early year, such as 0027, is accepted. So is any name for a line: "Marine" and "marine" are totaled apart, and one called "All lines" looks like the grand total.
 
 ## What's proved, and what's only tested

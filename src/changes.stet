@@ -3,46 +3,50 @@ import time
 import ./booking { Cancellation, Changes, Entry }
 import ./earning { Term, Usd }
 import ./policies { Gross, Policy }
-import ./sheet
+import ./sheet { Place }
 
 const columns: [Str; 4] = ["policy", "date", "kind", "premium"]
 
-data Endorsed { id: Text, at: Size, line: Int }
+data Endorsed { id: Text, at: Size, place: Place }
 
-// Returns the changes of each policy that has any, by its id.
-pub fn read(text: Str, written: [Policy]) -> Map<Text, Changes> {
+// Reads the files as one, and returns the changes of each policy that has any, by its id.
+pub fn read(files: [sheet.File], written: [Policy]) -> Map<Text, Changes> {
+  if files.is_empty() { return Map() }  // This saves indexing the policies.
   terms_by_id = Map.of(written, policy => (policy.id, policy.term))
   var by_id = Map<Text, Changes>(), endorsed = List<Endorsed>(), gross = Gross.of(written)
-  sheet.each_row(text, columns, row => {
-    id = row.filled_cell("policy")
-    term = terms_by_id.get(id) else fail row.mistake("there's no policy \"{id}\"")
-    at = read_month(row, term)
-    edit changes = by_id.get_or_insert(id, Changes {})
-    match row.cell("kind") {
-      "endorsement" => {
-        if row.cell("premium").is_empty() { fail row.mistake("an endorsement needs a premium") }
-        changes.endorsements.push(Entry { at, amount: gross.read_premium(row) })
-        endorsed.push(Endorsed { id, at, line: row.line })
-      }
-      "cancellation" => {
-        if changes.cancellation is not none {
-          fail row.mistake("the policy \"{id}\" already has a cancellation")
+  for position, file in files {
+    file.parse(text => sheet.each_row(text, columns, row => {
+      id = row.filled_cell("policy")
+      term = terms_by_id.get(id) else fail row.mistake("there's no policy \"{id}\"")
+      at = read_month(row, term)
+      place = Place { file: position, line: row.line }
+      edit changes = by_id.get_or_insert(id, Changes {})
+      match row.cell("kind") {
+        "endorsement" => {
+          if row.cell("premium").is_empty() { fail row.mistake("an endorsement needs a premium") }
+          changes.endorsements.push(Entry { at, amount: gross.read_premium(row) })
+          endorsed.push(Endorsed { id, at, place })
         }
+        "cancellation" => {
+          if changes.cancellation is not none {
+            fail row.mistake("the policy \"{id}\" already has a cancellation")
+          }
 
-        changes.cancellation = Cancellation { at, refund: read_refund(row, edit gross) }
+          changes.cancellation = Cancellation { at, refund: read_refund(row, edit gross) }
+        }
+        else => fail row.mistake("the kind isn't \"endorsement\" or \"cancellation\"")
       }
-      else => fail row.mistake("the kind isn't \"endorsement\" or \"cancellation\"")
-    }
-  })
+    }))
+  }
 
-  // A cancellation may be further down the file than an endorsement that it rules out.
+  // A cancellation may be read after an endorsement that it rules out.
   for endorsement in endorsed {
     if by_id[endorsement.id].cancellation is some(cancellation)
         and cancellation.at < endorsement.at {
-      fail sheet.Mistake {
-        line: endorsement.line,
-        message: "the endorsement is in a later month than its policy's cancellation",
-      }
+      fail endorsement.place.mistake(
+        files,
+        "the endorsement is in a later month than its policy's cancellation",
+      )
     }
   }
 

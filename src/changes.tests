@@ -4,9 +4,11 @@ import ./sheet { Mistake }
 // Reads rows of a changes file, for a policy A that runs from March to August and a B like it.
 fn read_rows(rows: Str) -> Map<Text, Changes> {
   read(
-    samples.changes_header + rows,
+    [samples.changes_file(rows)],
     samples.written("A,Auto,2027-03-15,6,100,\nB,Auto,2027-03-15,6,-100,"),
-  )
+  ) catch bad {
+    fail bad.mistake
+  }
 }
 
 test "only a date's month counts, and the rows may come in any order" {

@@ -358,3 +358,52 @@ test "changes give the same report or the same mistake, however they're split am
       == CommandResult { ..whole, stderr }
   })
 }
+
+test "changes files are booked as one, each with its own header" with scenarios {
+  with_tool(() => {
+    write_policies("p.csv", "M3,Marine,2027-06-01,3,620.00,Boat")
+    write_changes("M3,2027-08-05,cancellation,-150.00", "a.csv")
+    write_changes("", "b.csv")
+    write_file("c.csv", "kind,premium,note,date,policy\nendorsement,42.00,new motor,2027-07-09,M3")
+    expect run("--changes a.csv --changes b.csv --changes c.csv --csv schedule p.csv") == prints("""
+      policy,line,month,earned
+      M3,Marine,2027-06,200.00
+      M3,Marine,2027-07,242.00
+      M3,Marine,2027-08,70.00
+      """)
+  })
+}
+
+test "a change that clashes with another file's is named with its own file and line"
+    with scenarios {
+  late = "the endorsement is in a later month than its policy's cancellation"
+  (first, second, row, message) = each(
+    ("may", "jun", "M1,2027-06-01,cancellation,", "the policy \"M1\" already has a cancellation"),
+    ("may", "jun", "M1,2027-06-01,endorsement,5.00", late),
+    ("jun", "may", "M1,2027-06-01,endorsement,5.00", late),
+  )
+  with_tool(() => {
+    write_policies("p.csv", boat_rows)
+    write_changes("M1,2027-05-01,cancellation,", "may.csv")
+    write_changes("M2,2027-06-10,endorsement,78.00\n{row}", "jun.csv")
+    expect run("--changes {first}.csv --changes {second}.csv --csv schedule p.csv")
+      == refuses("jun.csv: line 3: {message}")
+  })
+}
+
+test "a changes file can't be given twice by the same name" with scenarios {
+  with_tool(() => {
+    write_policies("p.csv", boat_rows)
+    write_changes("M1,2027-05-01,cancellation,", "may.csv")
+    write_changes("M2,2027-06-10,endorsement,78.00", "jun.csv")
+    expect run("--changes jun.csv --changes may.csv --changes jun.csv --csv schedule p.csv")
+      == CommandResult {
+        exit_code: 2,
+        stderr: "seasonal: --changes: names the same file twice (see --help)\n",
+      }
+
+    // Names are compared exactly, so this books the endorsement twice.
+    expect run("--changes jun.csv --changes ./jun.csv --csv policies p.csv").stdout
+      .contains("M2,Marine,2156.00")
+  })
+}

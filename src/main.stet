@@ -1,4 +1,5 @@
-// seasonal --curves FILE --phrases FILE [--changes FILE] [--as-of MONTH] [--csv TABLE] POLICIES...
+// seasonal --curves FILE --phrases FILE [--changes FILE]... [--as-of MONTH] [--csv TABLE]
+//   POLICIES...
 //
 // Reads the files and prints the report. The rules are in the other modules, which use no
 // ports.
@@ -7,7 +8,6 @@ import io
 import system
 import time
 import ./assessing
-import ./booking
 import ./changes
 import ./curves
 import ./phrases
@@ -21,12 +21,16 @@ data Options {
   policies: Files,
   curves: cli.File,        // a CSV file with the columns curve and jan to dec, in basis points
   phrases: cli.File,       // a CSV file with the columns phrase, kind (risk or negating) and curve
-  changes: cli.File?,      // a CSV file with the columns policy, date, kind and premium
+  changes: ChangesFiles,   // a CSV file with the columns policy, date, kind and premium
   as_of: time.YearMonth?,  // add the unearned reserve for a month, such as 2027-06
   csv: report.TableName?,  // print just this table, as CSV
 } where csv is not some(:reserve) or as_of is not none, "--csv reserve needs --as-of"
 
 type Files = List<cli.File> where it.size > 0
+
+// A file that was given twice would book its endorsements twice.
+type ChangesFiles = List<cli.File>
+  where Set.of(it.map(file => Text(file.text()))).size == it.size, "names the same file twice"
 
 Options is cli.Cli {
   policies as "POLICIES", as_of as "--as-of MONTH", csv as "--csv"
@@ -42,13 +46,9 @@ fn make_report(options: Options) -> Text {
     policies.read returned written and phrases.read returned searched
   }
 
-  // So are the changes that were read, if there's a file of them.
+  // So are the changes that were read.
   claim before assessing.assess_all(written, changed, _) {
-    if options.changes is none {
-      changed.is_empty()
-    } else {
-      changes.read(_, written) returned changed
-    }
+    changes.read(_, written) returned changed
   }
 
   claim before report.as_text(shown, _) { assessing.assess_all returned shown }
@@ -60,12 +60,7 @@ fn make_report(options: Options) -> Text {
   curves_by_name = load(options.curves).parse(curves.read)
   phrase_list = load(options.phrases).parse(text => phrases.read(text, curves_by_name))
   written = policies.read(options.policies.map(load))
-  changes_by_id = if options.changes is some(file) {
-    load(file).parse(text => changes.read(text, written))
-  } else {
-    Map<Text, booking.Changes>()
-  }
-
+  changes_by_id = changes.read(options.changes.map(load), written)
   assessments = assessing.assess_all(written, changes_by_id, phrase_list)
   if options.csv is some(table) {
     report.as_csv(assessments, table, options.as_of)

@@ -1,14 +1,11 @@
 // Reads the written policies.
 import time
 import ./earning { Term, Usd }
-import ./sheet
+import ./sheet { Place }
 
 pub data Policy { id: Text, line: Text, term: Term, premium: Usd, description: Text }
 
 const columns: [Str; 6] = ["policy", "line", "start", "months", "premium", "description"]
-
-// Where a policy was read. `file` is a position, since one file could be given twice.
-data Place { file: Int, line: Int }
 
 // Returns the policies of all the files as one list, in the order given.
 pub fn read(files: [sheet.File]) -> List<Policy> {

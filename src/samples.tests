@@ -21,8 +21,12 @@ pub fn written(rows: Str) -> List<policies.Policy> {
   policies.read([sheet.File { name: "policies.csv", text: policies_header + rows }])
 }
 
+pub fn changes_file(rows: Str) -> sheet.File {
+  sheet.File { name: "changes.csv", text: changes_header + rows }
+}
+
 // Assesses rows of a policies file, with any rows of a changes file.
 pub fn assessed(rows: Str, changed: Str = "") -> List<assessing.Assessment> {
   book = written(rows)
-  assessing.assess_all(book, changes.read(changes_header + changed, book), phrase_list())
+  assessing.assess_all(book, changes.read([changes_file(changed)], book), phrase_list())
 }

@@ -12,6 +12,14 @@ pub fn File.parse<T: Owned>(self, parse: fn(Str) -> T fails Mistake) -> T {
   parse(@text) catch mistake { fail BadFile { name: @name, mistake } }
 }
 
+// Where a row was read. `file` is a position, since one file could be given twice.
+pub data Place { file: Int, line: Int }
+
+// For a mistake that shows only once all of `files` are read.
+pub fn Place.mistake(self, files: [File], take message: Text) -> BadFile {
+  BadFile { name: files[@file].name, mistake: Mistake { line: @line, message } }
+}
+
 pub type Row { pub readonly line: Int, columns: [Text], cells: [Text] }
 
 // Returns a cell without the spaces around it. `column` has to be one that `each_row` was given.

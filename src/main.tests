@@ -302,3 +302,13 @@ test "a reader that goes away ends the tool with 141" with scenarios {
     expect process.wait_for_exit(1m) == 141
   })
 }
+
+test "a second phrase list is a wrong option" with scenarios {
+  with_tool(() => {
+    write_file("more.csv", "phrase,kind,curve\nbakery,risk,uniform\n")
+    expect run_command("{lists} --phrases more.csv --csv policies policies.csv") == CommandResult {
+      exit_code: 2,
+      stderr: "seasonal: --phrases was given twice (see --help)\n",
+    }
+  })
+}

@@ -17,6 +17,7 @@
 10. Changes never alter a curve, a phrase, a reason or the review table.
 11. For every line and month, opening plus written less earned is closing, and closing is zero once all the line's policies have ended.
 12. The report is the same however I split my changes among files.
+13. Every file that I name is used, or the run stops and says why.
 
 ## Other rules that a user would notice
 - The uniform curve gives January, April, July and October 834 basis points, and the other months 833. So a premium of 1,200.00 earns 100.08 or 99.96 a month.

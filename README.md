@@ -37,7 +37,7 @@ Marine     2842.92    78.00  589.92  2331.00
 All lines  3216.23  -295.31  589.92  2331.00
 ```
 
-Either option works without the other. Give `--changes` once for each file of changes.
+Either option works without the other. Give `--changes` once for each file of changes. Giving any other option twice is wrong, even with the same value.
 
 To print one table as CSV, add `--csv policies`, `--csv totals` or `--csv review`. `--csv schedule` lists what each policy earns in each of its months. `--csv reserve` needs `--as-of`. The totals and the reserve leave out `All lines` there, so that a column can be summed.
 

@@ -82,7 +82,7 @@ fn main() -> u8 {
     make_report never called or any make_report returned text { io.printed() == text.bytes }
   }
 
-  options = cli.read<Options>("seasonal") catch e { return cli.report(e) }
+  options = cli.read<Options>("seasonal", reject_repeats: true) catch e { return cli.report(e) }
   output = make_report(options) catch e {
     return match e {
       sheet.BadFile(bad) =>

@@ -1,8 +1,7 @@
 # Notes
 
 ## Open questions about the spec
-- **Should a cancellation with an empty premium ever charge?** What's unearned is below zero on a return premium, or after a large negative endorsement. Refunding all of it then writes an amount above zero, which would be refused if it were typed. For now it's written, so that the month earns nothing, as with any other empty premium.
-- **Should a refund be allowed to exceed all that the policy has written?** The ticket lets the month earn below zero and gives no limit, so -9000.00 typed for -900.00 is booked, and the net premium goes below zero.
+None.
 
 ## Rules that must always hold
 1. No curve is used unless its twelve weights sum to exactly 10,000 basis points.
@@ -18,6 +17,7 @@
 11. For every line and month, opening plus written less earned is closing, and closing is zero once all the line's policies have ended.
 12. The report is the same however I split my changes among files.
 13. Every file that I name is used, or the run stops and says why.
+14. A typed refund never takes a policy's net premium below zero.
 
 ## Other rules that a user would notice
 - The uniform curve gives January, April, July and October 834 basis points, and the other months 833. So a premium of 1,200.00 earns 100.08 or 99.96 a month.
@@ -39,7 +39,7 @@
 - An amount with a fraction of a cent is refused, and not rounded. So is one with a comma, or with an exponent, such as 1.23E+06.
 - A term has to end by the year 9999, and the premiums of all the policies and changes, without their signs, can't add up to more than 92,233,720,368,547,758.07. A refund that's left empty doesn't count toward that.
 - An endorsement in its policy's cancellation month is accepted, even if its day is later. All of it is unearned.
-- An endorsement that's later than its cancellation is named only once the rest of the changes, in all their files, have no mistake.
+- Two mistakes are named only once every row of every changes file has been read without another. An endorsement that's later than its cancellation comes first, and then a refund that's too large. Of several of one kind, the first that was read is named.
 - With no policies, the reserve in the text report has just "All lines", at zero. `--as-of` has no effect on the other CSV tables.
 - Totals are reported by line and then year.
 - In CSV output, a cell that a spreadsheet would run as a formula gets a `'` before it. A row with a semicolon or a negative amount is all in quotes.

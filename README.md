@@ -79,11 +79,11 @@ The last two change only the review table. An override is never listed.
 Only the month of a change's date counts, and it has to be one of the policy's original months.
 
 - An **endorsement** adds its premium, which may be negative. That's spread by itself, from its month to the end of the original term. It uses the curve that the policies table shows, or the uniform one if that has no weight in those months. It can't be in a later month than its policy's cancellation.
-- A **cancellation** ends the policy, and there can be only one. What the policy and its endorsements would have earned from that month on is *unearned*. The premium is the refund, as a negative amount or zero, and if it's empty, all that's unearned is refunded. The month earns what's unearned and not refunded, even out of season or below zero.
+- A **cancellation** ends the policy, and there can be only one. What the policy and its endorsements would have earned from that month on is *unearned*. The premium is the refund, as a negative amount or zero, and if it's empty, all that's unearned is reversed, even if that writes an amount above zero, as it does on a return premium. The month earns what's unearned and not refunded, even out of season or below zero.
 
 The policies table shows the premium net of endorsements and the refund. In the reserve, a policy's premium is `written` in its start's month, and an endorsement or a refund in its own. `closing` is all that's written up to the month's end, less all that's earned by then, and `opening` is the closing of the month before.
 
-NOTES.md has the finer rules, and the open questions for the actuary.
+NOTES.md has the finer rules.
 
 ## Its limits
 - Exclusions aren't understood. "No boat" gets the boat curve, and only "not" denies, so "Snow plowing, never year-round" is uniform. Neither is listed for review.

@@ -80,6 +80,7 @@ Only the month of a change's date counts, and it has to be one of the policy's o
 
 - An **endorsement** adds its premium, which may be negative. That's spread by itself, from its month to the end of the original term. It uses the curve that the policies table shows, or the uniform one if that has no weight in those months. It can't be in a later month than its policy's cancellation.
 - A **cancellation** ends the policy, and there can be only one. What the policy and its endorsements would have earned from that month on is *unearned*. The premium is the refund, as a negative amount or zero, and if it's empty, all that's unearned is reversed, even if that writes an amount above zero, as it does on a return premium. The month earns what's unearned and not refunded, even out of season or below zero.
+- A **refund** that's typed can't be larger than the policy's premium and all its endorsements together. A refund of zero is accepted on any policy.
 
 The policies table shows the premium net of endorsements and the refund. In the reserve, a policy's premium is `written` in its start's month, and an endorsement or a refund in its own. `closing` is all that's written up to the month's end, less all that's earned by then, and `opening` is the closing of the month before.
 
@@ -93,7 +94,7 @@ NOTES.md has the finer rules.
 - The uniform curve is in whole basis points, so its months aren't exactly a twelfth each.
 - Part months aren't prorated. Each policy month earns in the calendar month in which it begins, so a year from 31 March earns from March to February.
 - `--as-of` doesn't cut off the other tables, which still include later policies and changes.
-- The reserve knows only the files that it's given, so give it every month's policies that are still running or that have a change. Two identical endorsements are both booked, and a refund isn't checked against the premium.
+- The reserve knows only the files that it's given, so give it every month's policies that are still running or that have a change. Two identical endorsements are both booked, and a typed refund isn't checked against what's unearned.
 - Giving `--changes` the same name twice is a wrong option, but names are compared exactly. So `may.csv` and `./may.csv`, or a copy, count as two files, and their endorsements are booked twice.
 - A start in an early year, such as 0027, is accepted. So is any name for a line: "Marine" and "marine" are totaled apart, and one called "All lines" looks like the grand total.
 

@@ -20,6 +20,16 @@ pub fn Changes.fit(self, term: Term) -> Bool {
   @months(term) <= term.months and @endorsements.all(entry => entry.at < @months(term))
 }
 
+// Returns the policy's premium and all its endorsements together.
+pub fn Changes.before_refund(self, premium: Usd) -> Usd {
+  premium + @endorsements.sum(entry => entry.amount)
+}
+
+// A refund that's zero or left empty is never too large, even on a return premium.
+pub fn Changes.refund_is_too_large(self, premium: Usd) -> Bool {
+  @cancellation?.refund is some(refund) and refund < 0 and @before_refund(premium) + refund < 0
+}
+
 pub type Ledger {
   pub readonly written: List<Entry>,  // The policy's premium, its endorsements and its refund.
   pub readonly earned: List<Usd>,     // By policy month.

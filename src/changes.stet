@@ -14,6 +14,7 @@ pub fn read(files: [sheet.File], written: [Policy]) -> Map<Text, Changes> {
   if files.is_empty() { return Map() }  // This saves indexing the policies.
   terms_by_id = Map.of(written, policy => (policy.id, policy.term))
   var by_id = Map<Text, Changes>(), endorsed = List<Endorsed>(), gross = Gross.of(written)
+  var cancellation_places = Map<Text, Place>()
   for position, file in files {
     file.parse(text => sheet.each_row(text, columns, row => {
       id = row.filled_cell("policy")
@@ -33,6 +34,7 @@ pub fn read(files: [sheet.File], written: [Policy]) -> Map<Text, Changes> {
           }
 
           changes.cancellation = Cancellation { at, refund: read_refund(row, edit gross) }
+          cancellation_places[id] = place
         }
         else => fail row.mistake("the kind isn't \"endorsement\" or \"cancellation\"")
       }
@@ -48,6 +50,19 @@ pub fn read(files: [sheet.File], written: [Policy]) -> Map<Text, Changes> {
         "the endorsement is in a later month than its policy's cancellation",
       )
     }
+  }
+
+  // Endorsements that are read later count toward a refund's limit too.
+  overdrawn = written.filter(policy => {
+    by_id.get(policy.id) is some(changes) and changes.refund_is_too_large(policy.premium)
+  })
+
+  if overdrawn.min_by(policy => cancellation_places[policy.id]) is some(policy) {
+    total = by_id[policy.id].before_refund(policy.premium)
+    fail cancellation_places[policy.id].mistake(
+      files,
+      "the refund is more than the policy's premium and endorsements, which come to {total}",
+    )
   }
 
   by_id

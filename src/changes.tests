@@ -80,3 +80,44 @@ test "an endorsement after its cancellation's month is the mistake, wherever it 
   expect read_rows(cancellation + "A,2027-05-31,endorsement,5\nB,2027-06-01,endorsement,5").size
     == 2
 }
+
+fn too_large(total: Str) -> Text {
+  "the refund is more than the policy's premium and endorsements, which come to {total}"
+}
+
+test "a refund can be as large as the premium and all the endorsements, and no larger" (
+  earlier: List<i16>,
+  later: List<i16>,
+  spare_cents: i8,
+) {
+  (id, premium_cents) = each(("A", 10_000), ("B", -10_000))
+  total = premium_cents + (earlier + later).sum(cents => Int(cents))
+  refunded = each(0, 1, total.abs(), (total + spare_cents).abs())
+  rows = endorsing(id, earlier)
+    + "{id},2027-05-01,cancellation,-{Usd.units(refunded)}\n"
+    + endorsing(id, later)
+  if refunded == 0 or refunded <= total {
+    expect read_rows(rows)[id].cancellation?.refund == Usd.units(-refunded)
+  } else {
+    (line, message) = (earlier.size + 2, too_large(Usd.units(total).text()))
+    expect read_rows(rows) fails Mistake { line, message }
+  }
+}
+
+fn endorsing(id: Str, amounts: [i16]) -> Text {
+  amounts.map(cents => "{id},2027-05-31,endorsement,{Usd.units(cents)}\n").join("")
+}
+
+test "of two refunds that are too large, the first that was read is named" {
+  (first, second, total) = each(("A", "B", "100.00"), ("B", "A", "-100.00"))
+  rows = "{first},2027-05-01,cancellation,-900\n{second},2027-04-01,cancellation,-900"
+  message = too_large(total)
+  expect read_rows(rows) fails Mistake { line: 2, message }
+}
+
+test "a late endorsement is named before the refund that it would make too large" {
+  expect read_rows("A,2027-05-01,cancellation,-100\nA,2027-06-01,endorsement,-5") fails Mistake {
+    line: 3,
+    message: "the endorsement is in a later month than its policy's cancellation",
+  }
+}

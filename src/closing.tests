@@ -407,3 +407,46 @@ test "a changes file can't be given twice by the same name" with scenarios {
       .contains("M2,Marine,2156.00")
   })
 }
+
+test "a refund's limit counts the endorsements in other files" with scenarios {
+  with_tool(() => {
+    write_policies("p.csv", boat_rows)
+    write_changes("M1,2027-07-01,cancellation,-950.01", "a.csv")
+    write_changes("M1,2027-06-01,endorsement,-50.00", "b.csv")
+    expect run("--changes a.csv --changes b.csv --csv schedule p.csv") == refuses(
+      "a.csv: line 2: the refund is more than the policy's premium and endorsements, which come to 950.00"
+    )
+  })
+}
+
+test "a full refund is accepted, and so is an empty or a zero one on a return premium"
+    with scenarios {
+  with_tool(() => {
+    write_policies(
+      "p.csv",
+      """
+        R1,Marine,2027-06-01,3,620.00,Boat
+        R2,Marine,2027-06-01,3,-620.00,Boat
+        R3,Marine,2027-06-01,3,-620.00,Boat
+        """,
+    )
+    write_changes(
+      """
+        R1,2027-07-20,cancellation,-662.00
+        R2,2027-07-20,cancellation,
+        R3,2027-07-20,cancellation,0
+        """,
+      "a.csv",
+    )
+    write_changes("R1,2027-07-01,endorsement,42.00", "b.csv")
+    expect run("--changes a.csv --changes b.csv --csv schedule p.csv") == prints("""
+      policy,line,month,earned
+      R1,Marine,2027-06,200.00
+      "R1","Marine","2027-07","-200.00"
+      "R2","Marine","2027-06","-200.00"
+      R2,Marine,2027-07,0.00
+      "R3","Marine","2027-06","-200.00"
+      "R3","Marine","2027-07","-420.00"
+      """)
+  })
+}

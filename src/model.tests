@@ -42,6 +42,13 @@ fn Written.endorsed(self) -> List<(Int, Int)> {
   @endorsements.map(change => (Int(change.when) % (@last_month() + 1), Int(change.cents)))
 }
 
+// Returns the refund that's typed, if any. A larger one would be refused, which changes.tests
+// tries.
+fn Written.refunded(self) -> Int? {
+  most = max(@cents + @endorsed().sum(((_, cents)) => cents), 0)
+  min(Int(try @cancellation?.refunded_cents), most)
+}
+
 // A phrase as the list spells it, and as its plain words. One that negates has no curve.
 data Listed { text: Text, words: Text, curve: Text? }
 data Lists { curves: List<(Text, [Int; 12])>, phrases: List<Listed> }
@@ -191,10 +198,10 @@ fn Lists.amounts(self, curve: Str, policy: Written) -> Amounts {
     written[from] += cents
   }
 
-  if policy.cancellation is some(ending) {
+  if policy.cancellation is not none {
     last = policy.last_month()
     unearned = written.sum() - earned[..last].sum()
-    refunded = if ending.refunded_cents is some(cents) { Int(cents) } else { unearned }
+    refunded = policy.refunded() else unearned
     written[last] -= refunded
     earned[last] = unearned - refunded
     earned.truncate(last + 1)
@@ -350,8 +357,8 @@ fn change_rows(book: [Written]) -> List<Text> {
       rows.push("{id},{policy.month_name(at)}-15,endorsement,{dollars(cents)}")
     }
 
-    if policy.cancellation is some(ending) {
-      premium = ending.refunded_cents.map(cents => dollars(-Int(cents))) else ""
+    if policy.cancellation is not none {
+      premium = policy.refunded().map(cents => dollars(-cents)) else ""
       rows.push("{id},{policy.month_name(policy.last_month())}-01,cancellation,{premium}")
     }
   }

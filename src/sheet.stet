@@ -15,6 +15,8 @@ pub fn File.parse<T: Owned>(self, parse: fn(Str) -> T fails Mistake) -> T {
 // Where a row was read. `file` is a position, since one file could be given twice.
 pub data Place { file: Int, line: Int }
 
+Place is Ordered
+
 // For a mistake that shows only once all of `files` are read.
 pub fn Place.mistake(self, files: [File], take message: Text) -> BadFile {
   BadFile { name: files[@file].name, mistake: Mistake { line: @line, message } }

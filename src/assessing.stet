@@ -1,5 +1,6 @@
 // Gives a policy its curve and its earned amounts, and says whether a person should look at it.
 import ./booking { Changes, Ledger }
+import ./changes { refunds_are_covered }
 import ./choosing { Choice }
 import ./curves { Curve }
 import ./disagreeing
@@ -26,6 +27,11 @@ pub type Assessment {
       and @ledger.earned.sum(amount => amount.units) == @policy.premium.units
   }
 
+  // A typed refund never takes the net premium below zero.
+  claim if @changes.cancellation?.refund is some(refund) and refund < 0 {
+    @ledger.written.sum(entry => entry.amount.units) >= 0
+  }
+
   // That's the chosen curve, unless the chosen one has no weight in the term.
   claim @curve
     == if earning.has_weight(@choice.curve, @policy.term) {
@@ -39,6 +45,7 @@ pub fn assess_all(
   changes_by_id: Map<Text, Changes>,
   phrase_list: PhraseList,
 ) -> List<Assessment> {
+  proved require refunds_are_covered(written, changes_by_id)
   claim result.size == written.size and every at, policy in written { result[at].policy == policy }
   claim every at, policy in written {
     result[at].changes == (changes_by_id.get(policy.id) else Changes {})
@@ -74,6 +81,7 @@ fn rival_of(choice: Choice, found: [List<Mention>]) -> Phrase? {
 }
 
 fn assess(policy: Policy, changes: Changes, choice: Choice, rival: Phrase?) -> Assessment {
+  proved require changes.refund_is_covered(policy.premium)
   claim result.policy == policy and result.changes == changes
   claim result.choice == choice and result.rival == rival
 
@@ -122,6 +130,7 @@ pub proof fn changes_alter_only_amounts(
   other: Map<Text, Changes>,
   phrase_list: PhraseList,
 ) {
+  require refunds_are_covered(written, one), refunds_are_covered(written, other)
   claim if assess_all(written, one, phrase_list) returns these
       and assess_all(written, other, phrase_list) returns those {
     every at in 0..written.size {

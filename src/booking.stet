@@ -27,7 +27,17 @@ pub fn Changes.before_refund(self, premium: Usd) -> Usd {
 
 // A refund that's zero or left empty is never too large, even on a return premium.
 pub fn Changes.refund_is_too_large(self, premium: Usd) -> Bool {
+  claim result == not @refund_is_covered(premium)
+
   @cancellation?.refund is some(refund) and refund < 0 and @before_refund(premium) + refund < 0
+}
+
+pub spec fn Changes.refund_is_covered(self, premium: Usd) -> Bool {
+  if @cancellation?.refund is some(refund) and refund < 0 {
+    -refund.units <= premium.units + @endorsements.sum(entry => entry.amount.units)
+  } else {
+    true
+  }
 }
 
 pub type Ledger {

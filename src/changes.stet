@@ -11,6 +11,13 @@ data Endorsed { id: Text, at: Size, place: Place }
 
 // Reads the files as one, and returns the changes of each policy that has any, by its id.
 pub fn read(files: [sheet.File], written: [Policy]) -> Map<Text, Changes> {
+  claim if succeeds { refunds_are_covered(written, result) }
+
+  // No file is left out.
+  claim if succeeds {
+    every file in files { sheet.each_row(file.text) returned _ }
+  }
+
   if files.is_empty() { return Map() }  // This saves indexing the policies.
   terms_by_id = Map.of(written, policy => (policy.id, policy.term))
   var by_id = Map<Text, Changes>(), endorsed = List<Endorsed>(), gross = Gross.of(written)
@@ -66,6 +73,12 @@ pub fn read(files: [sheet.File], written: [Policy]) -> Map<Text, Changes> {
   }
 
   by_id
+}
+
+pub spec fn refunds_are_covered(written: [Policy], by_id: Map<Text, Changes>) -> Bool {
+  every policy in written {
+    if by_id.get(policy.id) is some(changes) { changes.refund_is_covered(policy.premium) }
+  }
 }
 
 fn read_refund(row: sheet.Row, edit gross: Gross) -> Usd? {

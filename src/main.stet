@@ -51,6 +51,13 @@ fn make_report(options: Options) -> Text {
     changes.read(_, written) returned changed
   }
 
+  // Those come from every changes file that was named, in the order given.
+  claim before changes.read(files, _) {
+    files.size == options.changes.size and every at, file in options.changes {
+      any load(named) returned loaded { named == file and loaded == files[at] }
+    }
+  }
+
   claim before report.as_text(shown, _) { assessing.assess_all returned shown }
   claim before report.as_csv(shown, _, _) { assessing.assess_all returned shown }
   claim if succeeds {

@@ -85,6 +85,24 @@ expect "cents in reserve" "$(last_column_cents)" $((net_cents - 20 * 100000 - 50
 close --as-of 9999-12
 expect "the last reserve" "$(tail -n 1 out | awk '{ print $1, $2, $NF }')" "All lines 0.00"
 
+# The same changes give the same report from 500 files, with each policy's rows in different ones.
+mv out whole
+awk 'NR == 1 { header = $0; next }
+  { rows[NR % 500] = rows[NR % 500] "\n" $0 }
+  END { for (i = 0; i < 500; i++) { name = "part" i ".csv"; print header rows[i] > name; close(name) } }
+' changes.csv
+run $(printf -- '--changes %s ' part*.csv) --as-of 9999-12 late.csv
+cmp whole out
+
+# Every policy that's still running is refunded a cent too much, and the first of those rows is named.
+awk 'BEGIN {
+  print "policy,date,kind,premium"
+  for (i = 89998; i >= 0; i -= 2) printf "P%d,2027-%02d-20,cancellation,-1010.01\n", i, i % 12 + 1
+}' > slips.csv
+code=0
+close --changes slips.csv 2> err || code=$?
+expect "refunds that are too large" "$code $(cut -d: -f2,3 err)" "1  slips.csv: line 2"
+
 # A report that couldn't be written mustn't look like a success.
 if [ -w /dev/full ]; then
   code=0

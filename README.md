@@ -112,11 +112,11 @@ Proved, for every run that doesn't crash:
 - The review table has one row for each policy that matched no phrase, whose chosen curve has no weight or little weight in its term, or whose longest match has a phrase that disagrees, and none for any other. The reason that it prints is only tested.
 - The policies table has a row for each policy, with its id, the curve that it earned by and the phrase that was chosen.
 - A cancellation's month earns just what's unearned and not refunded, which is nothing if the refund was left empty.
-- A refund that's typed as a negative amount never leaves its policy's net premium below zero. One that would do so stops the run. The mistake that it names, and that any other refund is accepted, are only tested.
+- A refund that's typed as a negative amount never leaves its policy's net premium below zero. Naming one that would as a mistake, and accepting every other, are only tested.
 - What a policy writes, earns and holds in reserve for a month doesn't depend on any change in a later month. No change alters its curve, the phrase that was chosen or one that disagrees, which with its term decide whether it's listed for review.
 - Every line has a reserve, whose four figures are the sums of its own policies', and it earns what the totals say. Opening plus written less earned is closing, and closing is zero once all the line's policies have ended. The same holds for all lines together. Putting the figures in their table is only tested.
 - Each total for a line and a month is just what that line's policies earn in that month, and the totals add up to the net premium. Putting them in their table is only tested.
-- Every changes file among the options is loaded, and its rows are gone through to the end, or the run stops. Reading the options, and what's made of each row, are only tested.
+- Every changes file among the options is loaded and handed to the reader of rows, or the run stops. With no such file, there are no changes. Reading the options and the rows is only tested.
 - Every policy that was read is assessed, by the phrase list that was read and with the changes that were read for its id, and passed on to the report. The report is printed only once all of it is made, and a run that makes one exits with 0 only if it printed it all.
 
 Also only tested: reading the files and naming their mistakes, the schedule table, the other cells of each table, which tables are printed, and writing the tables as text or CSV. Beside the examples, a slow model checks every cell of every table, on generated curves, phrase lists and policies whose descriptions have capitals, hyphens, denials, abbreviations and line breaks. Those policies come in two files, with endorsements and cancellations shuffled and split among any number of files. Other generated tests check that splitting changes alters neither the report nor the row that a mistake names, and that every file on a command line is used or the run stops. A script runs the built program on 90,000 policies, 225,000 changes and 10,000 phrases.

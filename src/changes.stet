@@ -12,6 +12,7 @@ data Endorsed { id: Text, at: Size, place: Place }
 // Reads the files as one, and returns the changes of each policy that has any, by its id.
 pub fn read(files: [sheet.File], written: [Policy]) -> Map<Text, Changes> {
   claim if succeeds { refunds_are_covered(written, result) }
+  claim if files.is_empty() { succeeds and result.is_empty() }
 
   // No file is left out.
   claim if succeeds {

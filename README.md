@@ -119,6 +119,6 @@ Proved, for every run that doesn't crash:
 - Every changes file among the options is loaded and handed to the reader of rows, or the run stops. With no such file, there are no changes. Reading the options and the rows is only tested.
 - Every policy that was read is assessed, by the phrase list that was read and with the changes that were read for its id, and passed on to the report. The report is printed only once all of it is made, and a run that makes one exits with 0 only if it printed it all.
 
-Also only tested: reading the files and naming their mistakes, the schedule table, the other cells of each table, which tables are printed, and writing the tables as text or CSV. Beside the examples, a slow model checks every cell of every table, on generated curves, phrase lists and policies whose descriptions have capitals, hyphens, denials, abbreviations and line breaks. Those policies come in two files, with endorsements and cancellations shuffled and split among any number of files. Other generated tests check that splitting changes alters neither the report nor the row that a mistake names, and that every file on a command line is used or the run stops. A script runs the built program on 90,000 policies, 225,000 changes and 10,000 phrases.
+Also only tested: reading the files and naming their mistakes, the schedule table, the other cells of each table, which tables are printed, and writing the tables as text or CSV. Beside the examples, a slow model checks every cell of every table, on generated curves, phrase lists and policies whose descriptions have capitals, hyphens, denials, abbreviations and line breaks. Those policies come in two files, with endorsements and cancellations shuffled and split among up to five files. Other generated tests check that splitting changes alters neither the report nor the row that a mistake names, and that every file on a command line is used or the run stops. A script runs the built program on 90,000 policies, 225,000 changes in up to 500 files, and 10,000 phrases.
 
 Checked at run time: no sum overflows, and each change is in one of its policy's months. Premiums and changes that would break either are refused as they're read.

@@ -334,7 +334,7 @@ table Action     | cells: Str {
 
 test "changes give the same report or the same mistake, however they're split among files" (
   changes: List<(Id, Month, Action)>,
-  cuts: List<u8>,
+  cuts: splitting.Cuts,
 ) with scenarios {
   rows = changes.map(((id, month, action)) => "M{id},2027-0{month}-01,{action.cells}")
   parts = splitting.split(rows, cuts)

@@ -401,7 +401,7 @@ fn check_tables(
   )
 }
 
-test "every table matches the model" (book: List<Written>, when: u8, cuts: List<u8>)
+test "every table matches the model" (book: List<Written>, when: u8, cuts: splitting.Cuts)
     with scenarios {
   check_tables(samples.curves_csv, samples.phrases_csv, example_lists(), book, when, cuts)
 }
@@ -437,7 +437,7 @@ test "every table matches the model, whatever the curves and phrases" (
   excerpts: [Excerpt; 10],
   book: List<Written>,
   when: u8,
-  cuts: List<u8>,
+  cuts: splitting.Cuts,
 ) with scenarios {
   var lists = built_in, curves_csv = "curve,jan,feb,mar,apr,may,jun,jul,aug,sep,oct,nov,dec\n"
   for at, shape in shapes {

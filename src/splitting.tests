@@ -2,6 +2,9 @@
 import server/scenarios { write_file }
 import ./samples
 
+// Each file slows a simulated run, so test/large.sh tries hundreds instead.
+pub type Cuts = List<u8> where it.size <= 4
+
 // Returns one more part than there are cuts, in the rows' order. Some parts may be empty.
 pub fn split(rows: [Text], cuts: [u8]) -> List<List<Text>> {
   bounds = [0] + cuts.map(cut => Int(cut) % (rows.size + 1)).sorted() + [rows.size]

@@ -30,6 +30,13 @@ pub fn Row.cell(self, column: Str) -> Text {
   unicode.trim(@cells[at])
 }
 
+// Returns none if the cell is empty, or the file doesn't have the column.
+pub fn Row.optional_cell(self, column: Str) -> Text? {
+  if not @columns.any(name => name == column) { return none }
+  cell = @cell(column)
+  if cell.is_empty() { none } else { cell }
+}
+
 pub fn Row.filled_cell(self, column: Str) -> Text {
   cell = @cell(column)
   if cell.is_empty() { fail @mistake("the column \"{column}\" is empty") }
@@ -39,14 +46,14 @@ pub fn Row.filled_cell(self, column: Str) -> Text {
 pub fn Row.mistake(self, take message: Text) -> Mistake { Mistake { line: @line, message } }
 
 // Calls `handle` for each row that isn't blank. The header has to name each of `columns` once, in
-// any order and any case, and may name others.
-pub fn each_row(text: Str, columns: [Str], handle: fn(Row) fails Mistake) {
+// any order and any case, and each of `optional` once at most. It may name others.
+pub fn each_row(text: Str, columns: [Str], handle: fn(Row) fails Mistake, optional: [Str] = []) {
   var reader = csv.reader(text, ',')
   header = if next_filled_row(edit reader) { reader.row } else { List<Text>() }
   names = header.map(name => unicode.trim(name).lower_ascii())
-  for column in columns {
+  for column in columns + optional {
     count = names.count(name => name == column)
-    if count != 1 {
+    if count > 1 or (count == 0 and columns.has(column)) {
       how_many = if count == 0 { "no" } else { "more than one" }
       fail Mistake { line: reader.line, message: "the header has {how_many} column \"{column}\"" }
     }

@@ -31,6 +31,21 @@ test "columns that aren't used, and blank rows, don't stop the run" {
   expect names_in(",\nnote,name\nx,Ann\n  \n") == ["3:Ann"]
 }
 
+fn titles_in(text: Str) -> List<Text> {
+  var titles = List<Text>()
+  each_row(text, ["name"], row => titles.push(row.optional_cell("title") else "none"), ["title"])
+  titles
+}
+
+test "an optional column may be missing or empty, but can't be there twice" {
+  expect titles_in("name\nAnn\n") == ["none"]
+  expect titles_in(" Title ,name\n Dr ,Ann\n,Bo\n \u{a0},Cy\n") == ["Dr", "none", "none"]
+  expect titles_in("title,name,TITLE\n") fails Mistake {
+    line: 1,
+    message: "the header has more than one column \"title\"",
+  }
+}
+
 table Unused | heading: Str {
   note       | "note"
   loud       | " NOTE"

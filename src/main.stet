@@ -66,7 +66,7 @@ fn make_report(options: Options) -> Text {
 
   curves_by_name = load(options.curves).parse(curves.read)
   phrase_list = load(options.phrases).parse(text => phrases.read(text, curves_by_name))
-  written = policies.read(options.policies.map(load))
+  written = policies.read(options.policies.map(load), curves_by_name)
   changes_by_id = changes.read(options.changes.map(load), written)
   assessments = assessing.assess_all(written, changes_by_id, phrase_list)
   if options.csv is some(table) {

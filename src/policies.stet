@@ -1,39 +1,69 @@
 // Reads the written policies.
 import time
+import ./curves { Curve }
 import ./earning { Term, Usd }
 import ./sheet { Place }
 
-pub data Policy { id: Text, line: Text, term: Term, premium: Usd, description: Text }
+pub type Policy {
+  pub readonly id: Text,
+  pub readonly line: Text,
+  pub readonly term: Term,
+  pub readonly premium: Usd,
+  pub readonly description: Text,
+  pub readonly own_curve: Curve? = none,  // One that was set by hand.
+}
+  claim if @own_curve is some(curve) { earning.has_weight(curve, @term) }
 
 const columns: [Str; 6] = ["policy", "line", "start", "months", "premium", "description"]
 
 // Returns the policies of all the files as one list, in the order given.
-pub fn read(files: [sheet.File]) -> List<Policy> {
+pub fn read(files: [sheet.File], curves_by_name: Map<Text, Curve>) -> List<Policy> {
   var policies = List<Policy>(), places_by_id = Map<Text, Place>(), gross = Gross {}
   for at, file in files {
-    file.parse(text => sheet.each_row(text, columns, row => {
-      policy = read_policy(row, edit gross)
-      if places_by_id.get(policy.id) is some(first) {
-        of_file = if first.file == at { "" } else { " of {files[first.file].name}" }
-        fail row.mistake("the policy \"{policy.id}\" is also on line {first.line}{of_file}")
-      }
+    file.parse(
+      text => sheet.each_row(
+        text,
+        columns,
+        row => {
+          policy = read_policy(row, curves_by_name, edit gross)
+          if places_by_id.get(policy.id) is some(first) {
+            of_file = if first.file == at { "" } else { " of {files[first.file].name}" }
+            fail row.mistake("the policy \"{policy.id}\" is also on line {first.line}{of_file}")
+          }
 
-      places_by_id[policy.id] = Place { file: at, line: row.line }
-      policies.push(policy)
-    }))
+          places_by_id[policy.id] = Place { file: at, line: row.line }
+          policies.push(policy)
+        },
+        optional: ["curve"],
+      )
+    )
   }
 
   policies
 }
 
-fn read_policy(row: sheet.Row, edit gross: Gross) -> Policy {
+fn read_policy(row: sheet.Row, curves_by_name: Map<Text, Curve>, edit gross: Gross) -> Policy {
+  id = row.filled_cell("policy")
+  line = row.filled_cell("line")
+  term = read_term(row)
   Policy {
-    id: row.filled_cell("policy"),
-    line: row.filled_cell("line"),
-    term: read_term(row),
+    id,
+    line,
+    term,
     premium: gross.read_premium(row),
     description: row.cell("description"),
+    own_curve: read_own_curve(row, curves_by_name, term),
   }
+}
+
+fn read_own_curve(row: sheet.Row, curves_by_name: Map<Text, Curve>, term: Term) -> Curve? {
+  name = try row.optional_cell("curve")
+  curve = curves_by_name.get(name) else fail row.mistake("there's no curve called \"{name}\"")
+  if earning.usable_curve(curve, term) != curve {
+    fail row.mistake("the curve \"{name}\" has no weight in the term")
+  }
+
+  curve
 }
 
 // The sum of the premiums that were read, with their signs left off. If that fits in a Usd, then so

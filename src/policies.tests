@@ -1,9 +1,10 @@
+import ./samples
 import ./sheet { BadFile, File, Mistake }
 
 const header = "policy,line,start,months,premium,description\n"
 
-fn read_one(text: Str) -> List<Policy> {
-  read([File { name: "policies.csv", text }]) catch bad { fail bad.mistake }
+fn read_one(text: Str, curves_by_name: Map<Text, Curve> = Map()) -> List<Policy> {
+  read([File { name: "policies.csv", text }], curves_by_name) catch bad { fail bad.mistake }
 }
 
 test "a policy is read, and may have no description or a return premium" {
@@ -76,9 +77,42 @@ test "the limit on premiums covers all the files together" {
   jan = File { name: "jan.csv", text: header + "A,Auto,2027-01-01,12,92233720368547758.06," }
   feb = File { name: "feb.csv", text: header + "B,Auto,2027-02-01,12,-0.01," }
   mar = File { name: "mar.csv", text: header + "C,Auto,2027-03-01,12,0.01," }
-  expect read([jan, feb]).size == 2
-  expect read([jan, feb, mar]) fails BadFile {
+  expect read([jan, feb], Map()).size == 2
+  expect read([jan, feb, mar], Map()) fails BadFile {
     name: "mar.csv",
     mistake: Mistake { line: 2, message: "the premiums are too large to add up" },
+  }
+}
+
+// Returns the name of the curve that's read from a policy's `curve` cell.
+fn own_curve(cell: Str, start: Str = "2027-01-01", months: Int = 12) -> Text? {
+  text = "curve,{header}{cell},A,Auto,{start},{months},5,"
+  read_one(text, samples.curves_by_name())[0].own_curve?.name
+}
+
+test "a policy may name its own curve" {
+  expect own_curve(each("boat", " boat\u{a0}")) == "boat"
+  expect own_curve("uniform") == "uniform"
+  expect own_curve(each("", "  ")) is none
+}
+
+test "a policy's own curve is named exactly" {
+  name = each("Boat", "Uniform", "boats", "jet ski", "-")
+  expect own_curve(name) fails Mistake { line: 2, message: "there's no curve called \"{name}\"" }
+}
+
+test "a policy's own curve needs weight in just one month of the term" {
+  expect own_curve("snow", "2027-03-31", 8) == "snow"
+  expect own_curve("snow", "2027-04-01", 8) == "snow"
+  expect own_curve("snow", "2027-04-01", 7) fails Mistake {
+    line: 2,
+    message: "the curve \"snow\" has no weight in the term",
+  }
+}
+
+test "a policy can't have two curves of its own" {
+  expect read_one("curve,Curve,{header}") fails Mistake {
+    line: 1,
+    message: "the header has more than one column \"curve\"",
   }
 }

@@ -11,14 +11,21 @@ pub const phrases_csv: Str = embed "../examples/phrases.csv"
 pub const policies_csv: Str = embed "../examples/policies.csv"
 pub const changes_csv: Str = embed "../examples/changes.csv"
 
-pub fn phrase_list() -> phrases.PhraseList { phrases.read(phrases_csv, curves.read(curves_csv)) }
+pub fn curves_by_name() -> Map<Text, curves.Curve> {
+  curves.read(curves_csv) catch _ { panic("the example has no mistake") }
+}
+
+pub fn phrase_list() -> phrases.PhraseList { phrases.read(phrases_csv, curves_by_name()) }
 
 pub const policies_header = "policy,line,start,months,premium,description\n"
 pub const changes_header = "policy,date,kind,premium\n"
 
 // Reads rows of a policies file.
 pub fn written(rows: Str) -> List<policies.Policy> {
-  policies.read([sheet.File { name: "policies.csv", text: policies_header + rows }])
+  policies.read(
+    [sheet.File { name: "policies.csv", text: policies_header + rows }],
+    curves_by_name(),
+  )
 }
 
 pub fn changes_file(rows: Str) -> sheet.File {

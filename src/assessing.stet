@@ -71,7 +71,7 @@ pub fn assess_all(
 
   written.map(policy => {
     found = phrase_list.find_by_clause(policy.description)
-    choice = choosing.choose(found)
+    choice = choosing.choose_with(policy.own_curve, found)
     assess(policy, changes_by_id.get(policy.id) else Changes {}, choice, rival_of(choice, found))
   })
 }
@@ -99,6 +99,7 @@ pub fn Assessment.doubt(self) -> Doubt? {
   claim if result is some(:also_matches(phrase)) { @rival == phrase }
   claim if result is some(:no_match) { @choice.reason is :no_match }
 
+  if @choice.reason is :set_by_hand { return none }  // It has been reviewed.
   if @is_out_of_season() { return :no_weight }
   if earning.has_little_weight(@choice.curve, @policy.term) { return :little_weight }
   if @choice.reason is :no_match { return :no_match }

@@ -1,13 +1,27 @@
-// Chooses a policy's curve from the phrases in its description.
+// Chooses a policy's curve from the phrases in its description, and any that was set by hand.
 import ./curves { Curve }
 import ./phrases { Mention, Phrase }
 
-pub type Reason = longest_match | overrides(seasonal: Phrase) | only_negation | no_match
+pub type Reason =
+  | longest_match
+  | overrides(seasonal: Phrase)
+  | only_negation
+  | no_match
+  | set_by_hand
 
 pub data Choice {
   curve: Curve,
   phrase: Phrase?,  // The one that chose the curve.
   reason: Reason,
+}
+
+// A curve that was set by hand comes before whatever the phrases choose, with one exception: a
+// negating phrase beside a seasonal one always makes a policy uniform.
+pub fn choose_with(own_curve: Curve?, clauses: [List<Mention>]) -> Choice {
+  by_phrases = choose(clauses)
+  curve = own_curve else return by_phrases
+  if by_phrases.reason is :overrides(_) and curve != curves.uniform() { return by_phrases }
+  Choice { curve, phrase: none, reason: :set_by_hand }
 }
 
 // `clauses` has the phrases that were found in each clause. Where phrases tie, the first one wins.

@@ -184,5 +184,6 @@ fn reason(assessment: Assessment) -> Text {
     :overrides(seasonal) => "overrides {seasonal.text}"
     :only_negation => "negating phrase alone"
     :no_match => "no phrase matched"
+    :set_by_hand => "set by hand"
   }
 }

@@ -18,6 +18,7 @@ pub fn curves_by_name() -> Map<Text, curves.Curve> {
 pub fn phrase_list() -> phrases.PhraseList { phrases.read(phrases_csv, curves_by_name()) }
 
 pub const policies_header = "policy,line,start,months,premium,description\n"
+pub const header_with_curve = "policy,line,start,months,premium,description,curve\n"
 pub const changes_header = "policy,date,kind,premium\n"
 
 // Reads rows of a policies file.

@@ -26,6 +26,7 @@ data Written {
   description: Description,
   endorsements: List<Change>,
   cancellation: Ending?,
+  own_curve: u8?,  // Picks one of the curves.
 }
 
 // Returns a policy month as 2027-01.
@@ -86,6 +87,13 @@ fn example_lists() -> Lists {
 fn Lists.weights(self, curve: Str, policy: Written) -> List<Int> {
   (_, year) = @curves.first_where(((name, _)) => name == curve) else panic("it's listed")
   List.filled_by(policy.months, at => year[(policy.month - 1 + at) % 12])
+}
+
+// Returns the curve that's typed for a policy, if any. One with no weight in the term would be
+// refused, which policies.tests tries.
+fn Lists.own_curve(self, policy: Written) -> Text? {
+  usable = @curves.filter(((name, _)) => @weights(name, policy).sum() > 0)
+  usable[Int(try policy.own_curve) % usable.size].0
 }
 
 // Returns whether the end of a plain clause's `words` denies a negating phrase that comes next.
@@ -231,6 +239,12 @@ fn model(lists: Lists, book: [Written], as_of: Str) -> Expected {
   var by_line = Map<(Text, Int), [Int; 12]>(), all_lines = Map<(Text, Int), [Int; 12]>()
   for id, policy in book {
     var verdict = lists.verdict_on(policy.description)
+    own_curve = lists.own_curve(policy)
+    if own_curve is some(curve)
+        and (curve == "uniform" or not verdict.reason.starts_with("overrides")) {
+      verdict = Verdict { curve, reason: "set by hand" }
+    }
+
     is_out_of_season = lists.weights(verdict.curve, policy).sum() == 0
     if is_out_of_season {
       verdict = Verdict {
@@ -244,7 +258,9 @@ fn model(lists: Lists, book: [Written], as_of: Str) -> Expected {
     net = dollars(amounts.written.sum())
     expected.policies.push("{id}|{line}|{net}|{verdict.curve}|{verdict.phrase}|{verdict.reason}")
     description = one_line(policy.description.typed())
-    if is_out_of_season or verdict.phrase == "" {
+    if own_curve is not none {
+      // It has been reviewed.
+    } else if is_out_of_season or verdict.phrase == "" {
       expected.review.push("{id}|{verdict.reason}|{description}")
     } else if lists.weights(verdict.curve, policy).sum() / policy.months < 200 {
       expected.review.push("{id}|{verdict.curve} has little weight in the term|{description}")
@@ -339,12 +355,16 @@ fn printed_rows(table: Str, options: Str) -> List<Text> {
 
 fn quoted(cell: Str) -> Text { "\"{cell.replace("\"", "\"\"")}\"" }
 
-fn policies_csv(book: [Written], from: Int, to: Int) -> Text {
-  var input = Text(samples.policies_header)
+// The file has a `curve` column only if one of its policies needs it.
+fn policies_csv(lists: Lists, book: [Written], from: Int, to: Int) -> Text {
+  has_column = book[from..to].any(policy => policy.own_curve is not none)
+  var input = Text(if has_column { samples.header_with_curve } else { samples.policies_header })
   for id in from..to {
     policy = book[id]
     input.add("{id},{policy.line.name},{policy.month_name(0)}-28,{policy.months},")
-    input.add("{dollars(policy.cents)},{quoted(policy.description.typed())}\n")
+    input.add("{dollars(policy.cents)},{quoted(policy.description.typed())}")
+    if has_column { input.add(", {lists.own_curve(policy) else ""}") }
+    input.add("\n")
   }
 
   input
@@ -386,8 +406,8 @@ fn check_tables(
     files: [
       ("curves", curves_csv),
       ("phrases", phrases_csv),
-      ("first", policies_csv(book, 0, book.size / 2)),
-      ("second", policies_csv(book, book.size / 2, book.size)),
+      ("first", policies_csv(lists, book, 0, book.size / 2)),
+      ("second", policies_csv(lists, book, book.size / 2, book.size)),
     ],
     () => {
       changes = splitting.write_changes(splitting.split(change_rows(book), cuts))
@@ -404,6 +424,41 @@ fn check_tables(
 test "every table matches the model" (book: List<Written>, when: u8, cuts: splitting.Cuts)
     with scenarios {
   check_tables(samples.curves_csv, samples.phrases_csv, example_lists(), book, when, cuts)
+}
+
+// Returns the rows of a table that are about any policy but one.
+fn rows_apart_from(id: Int, table: Str) -> List<Text> {
+  printed_rows(table, "").filter(row => not row.starts_with("{id}|"))
+}
+
+test "setting one policy's curve leaves every other policy's rows alone" (
+  others: List<Written>,
+  reviewed: Written,
+  position: u8,
+  own_curve: u8,
+) with scenarios {
+  id = Int(position) % (others.size + 1)
+  scenarios.run(
+    main.main,
+    autostart: false,
+    files: [("curves", samples.curves_csv), ("phrases", samples.phrases_csv)],
+    () => {
+      var reports = List<List<Text>>()
+      for pick in [none, own_curve] {
+        book = others[..id] + [Written { ..reviewed, own_curve: pick }] + others[id..]
+        scenarios.write_file("first", policies_csv(example_lists(), book, 0, book.size / 2))
+        scenarios.write_file(
+          "second",
+          policies_csv(example_lists(), book, book.size / 2, book.size),
+        )
+        reports.push(
+          ["policies", "schedule", "review"].flat_map(table => rows_apart_from(id, table))
+        )
+      }
+
+      expect reports[0] == reports[1]
+    },
+  )
 }
 
 // A curve, as the points that some months are given. Its peak gets whatever is left of 10,000.

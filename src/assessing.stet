@@ -40,6 +40,18 @@ pub type Assessment {
       curves.uniform()
     }
 
+  // A policy earns by its own curve, unless an override makes it uniform.
+  claim respects_own_curve(@policy, @choice, @rival)
+  claim if @choice.reason is :set_by_hand { @policy.own_curve == @curve }
+
+spec fn respects_own_curve(policy: Policy, choice: Choice, rival: Phrase?) -> Bool {
+  match choice.reason {
+    :set_by_hand => policy.own_curve == choice.curve and rival is none
+    :overrides(_) => choice.curve == curves.uniform() and rival is none
+    else => policy.own_curve is none
+  }
+}
+
 pub fn assess_all(
   written: [Policy],
   changes_by_id: Map<Text, Changes>,
@@ -51,9 +63,11 @@ pub fn assess_all(
     result[at].changes == (changes_by_id.get(policy.id) else Changes {})
   }
 
-  // Each choice is made from the phrases in that policy's description, and from nothing else.
+  // Each choice is made from that policy's own curve and the phrases in its description, and from
+  // nothing else.
   claim every at, policy in written {
-    result[at].choice == choosing.choose(phrase_list.find_by_clause(policy.description))
+    result[at].choice
+      == choosing.choose_with(policy.own_curve, phrase_list.find_by_clause(policy.description))
   }
 
   // So is each rival, which only a longest match can have.
@@ -82,6 +96,7 @@ fn rival_of(choice: Choice, found: [List<Mention>]) -> Phrase? {
 
 fn assess(policy: Policy, changes: Changes, choice: Choice, rival: Phrase?) -> Assessment {
   proved require changes.refund_is_covered(policy.premium)
+  proved require respects_own_curve(policy, choice, rival)
   claim result.policy == policy and result.changes == changes
   claim result.choice == choice and result.rival == rival
 
@@ -95,7 +110,8 @@ pub fn Assessment.is_out_of_season(self) -> Bool { @curve != @choice.curve }
 // Returns the most serious reason for a person to look at the policy, if there is any.
 pub fn Assessment.doubt(self) -> Doubt? {
   claim (result is some(:no_weight)) == not earning.has_weight(@choice.curve, @policy.term)
-  claim (result is some(:little_weight)) == earning.has_little_weight(@choice.curve, @policy.term)
+  claim (result is some(:little_weight))
+    == (@policy.own_curve is none and earning.has_little_weight(@choice.curve, @policy.term))
   claim if result is some(:also_matches(phrase)) { @rival == phrase }
   claim if result is some(:no_match) { @choice.reason is :no_match }
 
@@ -118,10 +134,11 @@ pub fn for_review(assessments: [Assessment]) -> List<Assessment> {
 }
 
 spec fn is_doubtful(assessment: Assessment) -> Bool {
-  assessment.choice.reason is :no_match
-    or assessment.curve != assessment.choice.curve
-    or earning.has_little_weight(assessment.choice.curve, assessment.policy.term)
-    or assessment.rival is not none
+  assessment.policy.own_curve is none
+    and (assessment.choice.reason is :no_match
+      or assessment.curve != assessment.choice.curve
+      or earning.has_little_weight(assessment.choice.curve, assessment.policy.term)
+      or assessment.rival is not none)
 }
 
 // Changes never alter a curve, a phrase, a reason or whether a policy is listed for review.
@@ -139,5 +156,22 @@ pub proof fn changes_alter_only_amounts(
         and these[at].choice == those[at].choice
         and these[at].rival == those[at].rival
     }
+  }
+}
+
+// A policy's curve, amounts and place on the review list don't depend on the other policies. So
+// setting one's curve by hand changes nothing for the rest.
+pub proof fn other_policies_alter_nothing(
+  one: [Policy],
+  other: [Policy],
+  at: Size,
+  changes_by_id: Map<Text, Changes>,
+  phrase_list: PhraseList,
+) {
+  require refunds_are_covered(one, changes_by_id), refunds_are_covered(other, changes_by_id)
+  require at < one.size, at < other.size, one[at] == other[at]
+  claim if assess_all(one, changes_by_id, phrase_list) returns these
+      and assess_all(other, changes_by_id, phrase_list) returns those {
+    these[at] == those[at] and is_doubtful(these[at]) == is_doubtful(those[at])
   }
 }

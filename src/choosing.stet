@@ -18,6 +18,22 @@ pub data Choice {
 // A curve that was set by hand comes before whatever the phrases choose, with one exception: a
 // negating phrase beside a seasonal one always makes a policy uniform.
 pub fn choose_with(own_curve: Curve?, clauses: [List<Mention>]) -> Choice {
+  spec is_overridden = any clause in clauses { has_both(clause) }
+  claim if own_curve is none {
+    result == choose(clauses) and result.reason is not :set_by_hand
+  }
+
+  claim if own_curve is some(curve) {
+    if is_overridden and curve != curves.uniform() {
+      result == choose(clauses) and result.reason is :overrides(_)
+    } else {
+      result == Choice { curve, phrase: none, reason: :set_by_hand }
+    }
+  }
+
+  // Nothing that's set by hand gets past an override.
+  claim if is_overridden { result.curve == curves.uniform() }
+
   by_phrases = choose(clauses)
   curve = own_curve else return by_phrases
   if by_phrases.reason is :overrides(_) and curve != curves.uniform() { return by_phrases }

@@ -55,6 +55,20 @@ expect "cents in the schedule" "$(last_column_cents)" "$written_cents"
 run --csv totals
 expect "cents in the totals" "$(last_column_cents)" "$written_cents"
 
+# Every other policy is set to boat by hand, which the negated third of them can't be.
+awk 'NR == 1 { print $0 ",curve"; next } { print $0 (NR % 2 ? ",boat" : ",") }' policies.csv > reviewed.csv
+reviewed() { "$PROGRAM" --curves curves.csv --phrases phrases.csv "$@" reviewed.csv > out; }
+
+reviewed --csv policies
+expect "policies set by hand" "$(grep -c ',boat,,set by hand' out)" 30001
+expect "policies still overridden" "$(grep -c ',uniform,year-round,overrides' out)" 30000
+
+reviewed --csv review
+expect "policies still for review" "$(grep -c 'no phrase matched' out)" 15000
+
+reviewed --csv totals
+expect "cents in the totals, with curves set by hand" "$(last_column_cents)" "$written_cents"
+
 # Each of the 90,000 gets two endorsements. Every other one is canceled in its first month, for a
 # full refund. The long policy is endorsed twenty times, and a second file has one more policy.
 awk 'BEGIN {

@@ -1,6 +1,6 @@
 # seasonal
 
-Gives each written policy a seasonal earning curve, chosen by the phrases in its coverage description, and spreads its premium over its months. It reports each policy's curve and the phrase that chose it, the monthly earned totals by line of business, and the policies to review. It also books endorsements and cancellations, and works out the unearned reserve at a month's end.
+Gives each written policy a seasonal earning curve, chosen by the phrases in its coverage description or set by hand, and spreads its premium over its months. It reports each policy's curve and the phrase that chose it, the monthly earned totals by line of business, and the policies to review. It also books endorsements and cancellations, and works out the unearned reserve at a month's end.
 
 ## Running it
 Build it with `stet release -o out/seasonal`. Then:
@@ -50,7 +50,7 @@ All are CSV in UTF-8 with a header row, as in examples/. Other columns are ignor
 |-|-|
 | Curves | `curve`, and `jan` to `dec` in basis points that sum to 10,000. The curve `uniform` is built in. |
 | Phrases | `phrase`, `kind` (`risk` or `negating`), and for a risk phrase its `curve`. "not seasonal" and "year-round" always negate. |
-| Policies | `policy`, `line`, `start` (2027-01-31), `months`, `premium` (1200.50, or negative for a return, but never 1.23E+06) and `description` |
+| Policies | `policy`, `line`, `start` (2027-01-31), `months`, `premium` (1200.50, or negative for a return, but never 1.23E+06), `description`, and optionally `curve`, to set it by hand |
 | Changes | `policy`, `date`, `kind` (`endorsement` or `cancellation`) and `premium`. The rows may come in any order. |
 
 ## The rules
@@ -73,7 +73,29 @@ A policy is listed for review once at most, for the first of these reasons that 
 | `CURVE has little weight in the term` | Its weights over the term's months average less than 200 basis points. |
 | `also matches PHRASE` | The longest match chose the curve, and another phrase points to a different one. Every negating phrase points to uniform, even a denied one. A phrase doesn't count where it lies wholly inside a longer risk phrase, as "boat" does in "winter boat storage". |
 
-The last two change only the review table. An override is never listed.
+The last two change only the review table. An override is never listed, and nor is a policy whose curve is set by hand.
+
+## Setting a curve by hand
+Once you've reviewed a policy, name its curve in the column `curve`. Some files in a run may have that column and others not. Where the cell is empty, the phrases choose.
+
+```csv
+policy,line,start,months,premium,description,curve
+M1,Marine,2027-01-15,12,1000.00,Pontoon on Lake Erie,boat
+M2,Marine,2027-01-20,12,2000.00,Jet ski,
+L1,Liability,2027-01-01,12,600.00,Corner bakery,uniform
+```
+
+```text
+Policies
+policy  line       premium  curve    phrase   reason
+M1      Marine     1000.00  boat              set by hand
+M2      Marine     2000.00  boat     jet ski  longest match
+L1      Liability   600.00  uniform           set by hand
+```
+
+The name is `uniform` or one from the curves file, spelled exactly. Any other is a mistake, and so is a curve with no weight in the policy's whole term. The policy earns by that curve, and its changes follow it as they would any other. It isn't listed for review, even if the curve has little weight in its term.
+
+**An override still wins.** Rule 1 above holds whatever the cell says, so "Boat, year-round" with `boat` in it stays uniform, and its reason is still `overrides boat`. To give such a policy a seasonal curve, change its description.
 
 ## Changes and the reserve
 Only the month of a change's date counts, and it has to be one of the policy's original months.
@@ -104,21 +126,23 @@ Proved, for every run that doesn't crash:
 - A policy's earned amounts sum to its net premium, and there's one for each month of its term, up to any cancellation's.
 - A premium and each endorsement are spread by themselves, and until any cancellation a month earns the sum of its shares of them. Each share is less than a cent from its exact share, is zero if its month has no weight, and never has the opposite sign to the amount that's spread. The leftover cents go to the months that lost the most, and to the earlier month in a tie.
 - A policy earns by the curve that was chosen for it, or by the uniform one if that has no weight in its term. So little weight or a phrase that disagrees never changes a cent. An endorsement earns by the policy's curve, or by the uniform one if that has no weight in the months that are left.
-- That choice is made from the phrases found in the policy's own description. Finding them, where each lies and whether it's denied is only tested.
-- Given those phrases, a negating phrase that isn't denied, beside a seasonal one, makes the policy uniform, and the two that are named come from one clause. A denied phrase overrides nothing, and isn't a match. Otherwise the longest risk phrase chooses the curve, or the first found of two that are as long. With no risk phrase, the policy is uniform. Measuring a phrase's length is only tested.
+- That choice is made from any curve that's set by hand and the phrases found in the policy's own description. Finding them, where each lies and whether it's denied is only tested.
+- A policy whose curve is set by hand earns by that curve, which has weight in its term, and has no phrase. The one exception is a seasonal curve on a policy with an override, which stays uniform. With no curve of its own, a policy gets just what its phrases choose. Reading the `curve` cell, looking its name up and printing `set by hand` are only tested.
+- Given the policies and changes that were read, one policy's curve, amounts and place on the review list don't depend on any other policy, so setting a curve by hand moves no other.
+- Given those phrases, a negating phrase that isn't denied, beside a seasonal one, makes the policy uniform, and the two that are named come from one clause. A denied phrase overrides nothing, and isn't a match. Otherwise, unless a curve is set by hand, the longest risk phrase chooses the curve, or the first found of two that are as long, and with no risk phrase the policy is uniform. Measuring a phrase's length is only tested.
 - Given the same phrases, a longest match is found to have one that disagrees exactly when one points to another curve and isn't inside a longer risk phrase. The one that's found ends first, or is the longer of two that end together.
 - A description is cut into clauses at every semicolon and line break. Otherwise it's cut only at a `.`, `…`, `!` or `?`, and never at one that a comma or a colon follows. Any other `…`, `!` or `?` always cuts it, apart from `!)` and `?)`. Which of those cut it, and which full stops do, is only tested.
 - Cutting keeps all of a clause's ASCII letters and digits, in order, however long it is, and each clause is that whole text as Stet's library puts it in lower case. What the library does to it is only tested, and so are the spaces between words and most other characters.
-- The review table has one row for each policy that matched no phrase, whose chosen curve has no weight or little weight in its term, or whose longest match has a phrase that disagrees, and none for any other. The reason that it prints is only tested.
+- The review table has one row for each policy with no curve of its own that matched no phrase, whose chosen curve has no weight or little weight in its term, or whose longest match has a phrase that disagrees, and none for any other. The reason that it prints is only tested.
 - The policies table has a row for each policy, with its id, the curve that it earned by and the phrase that was chosen.
 - A cancellation's month earns just what's unearned and not refunded, which is nothing if the refund was left empty.
 - A refund that's typed as a negative amount never leaves its policy's net premium below zero. Naming one that would as a mistake, and accepting every other, are only tested.
-- What a policy writes, earns and holds in reserve for a month doesn't depend on any change in a later month. No change alters its curve, the phrase that was chosen or one that disagrees, which with its term decide whether it's listed for review.
+- What a policy writes, earns and holds in reserve for a month doesn't depend on any change in a later month. No change alters its curve, the phrase that was chosen or one that disagrees, which with its term and any curve of its own decide whether it's listed for review.
 - Every line has a reserve, whose four figures are the sums of its own policies', and it earns what the totals say. Opening plus written less earned is closing, and closing is zero once all the line's policies have ended. The same holds for all lines together. Putting the figures in their table is only tested.
 - Each total for a line and a month is just what that line's policies earn in that month, and the totals add up to the net premium. Putting them in their table is only tested.
 - Every changes file among the options is loaded and handed to the reader of rows, or the run stops. With no such file, there are no changes. Reading the options and the rows is only tested.
 - Every policy that was read is assessed, by the phrase list that was read and with the changes that were read for its id, and passed on to the report. The report is printed only once all of it is made, and a run that makes one exits with 0 only if it printed it all.
 
-Also only tested: reading the files and naming their mistakes, the schedule table, the other cells of each table, which tables are printed, and writing the tables as text or CSV. Beside the examples, a slow model checks every cell of every table, on generated curves, phrase lists and policies whose descriptions have capitals, hyphens, denials, abbreviations and line breaks. Those policies come in two files, with endorsements and cancellations shuffled and split among up to five files. Other generated tests check that splitting changes alters neither the report nor the row that a mistake names, and that every file on a command line is used or the run stops. A script runs the built program on 90,000 policies, 225,000 changes in up to 500 files, and 10,000 phrases.
+Also only tested: reading the files and naming their mistakes, the schedule table, the other cells of each table, which tables are printed, and writing the tables as text or CSV. Beside the examples, a slow model checks every cell of every table, on generated curves, phrase lists and policies whose descriptions have capitals, hyphens, denials, abbreviations and line breaks. Some have curves set by hand. They come in two files, with endorsements and cancellations shuffled and split among up to five files. Other generated tests check that splitting changes alters neither the report nor the row that a mistake names, that setting one policy's curve leaves the others' rows alone, and that every file on a command line is used or the run stops. A script runs the built program on 90,000 policies, 225,000 changes in up to 500 files, and 10,000 phrases.
 
 Checked at run time: no sum overflows, and each change is in one of its policy's months. Premiums and changes that would break either are refused as they're read.

@@ -16,7 +16,8 @@ import ./report
 import ./sheet
 
 // Gives each policy in the CSV files POLICIES an earning curve, and reports what's earned each
-// month. Their columns are policy, line, start, months, premium and description.
+// month. Their columns are policy, line, start, months, premium and description, and optionally
+// curve, to set a policy's curve by hand.
 data Options {
   policies: Files,
   curves: cli.File,        // a CSV file with the columns curve and jan to dec, in basis points

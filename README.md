@@ -121,28 +121,46 @@ NOTES.md has the finer rules.
 - A start in an early year, such as 0027, is accepted. So is any name for a line: "Marine" and "marine" are totaled apart, and one called "All lines" looks like the grand total.
 
 ## What's proved, and what's only tested
-Proved, for every run that doesn't crash:
-- Every curve's weights sum to 10,000.
-- A policy's earned amounts sum to its net premium, and there's one for each month of its term, up to any cancellation's.
-- A premium and each endorsement are spread by themselves, and until any cancellation a month earns the sum of its shares of them. Each share is less than a cent from its exact share, is zero if its month has no weight, and never has the opposite sign to the amount that's spread. The leftover cents go to the months that lost the most, and to the earlier month in a tie.
-- A policy earns by the curve that was chosen for it, or by the uniform one if that has no weight in its term. So little weight or a phrase that disagrees never changes a cent. An endorsement earns by the policy's curve, or by the uniform one if that has no weight in the months that are left.
-- That choice is made from any curve that's set by hand and the phrases found in the policy's own description. Finding them, where each lies and whether it's denied is only tested.
-- A policy whose curve is set by hand earns by that curve, which has weight in its term, and has no phrase. The one exception is a seasonal curve on a policy with an override, which stays uniform. With no curve of its own, a policy gets just what its phrases choose. Reading the `curve` cell, looking its name up and printing `set by hand` are only tested.
-- Given the policies and changes that were read, one policy's curve, amounts and place on the review list don't depend on any other policy, so setting a curve by hand moves no other.
-- Given those phrases, a negating phrase that isn't denied, beside a seasonal one, makes the policy uniform, and the two that are named come from one clause. A denied phrase overrides nothing, and isn't a match. Otherwise, unless a curve is set by hand, the longest risk phrase chooses the curve, or the first found of two that are as long, and with no risk phrase the policy is uniform. Measuring a phrase's length is only tested.
-- Given the same phrases, a longest match is found to have one that disagrees exactly when one points to another curve and isn't inside a longer risk phrase. The one that's found ends first, or is the longer of two that end together.
-- A description is cut into clauses at every semicolon and line break. Otherwise it's cut only at a `.`, `…`, `!` or `?`, and never at one that a comma or a colon follows. Any other `…`, `!` or `?` always cuts it, apart from `!)` and `?)`. Which of those cut it, and which full stops do, is only tested.
-- Cutting keeps all of a clause's ASCII letters and digits, in order, however long it is, and each clause is that whole text as Stet's library puts it in lower case. What the library does to it is only tested, and so are the spaces between words and most other characters.
-- The review table has one row for each policy with no curve of its own that matched no phrase, whose chosen curve has no weight or little weight in its term, or whose longest match has a phrase that disagrees, and none for any other. The reason that it prints is only tested.
-- The policies table has a row for each policy, with its id, the curve that it earned by and the phrase that was chosen.
-- A cancellation's month earns just what's unearned and not refunded, which is nothing if the refund was left empty.
-- A refund that's typed as a negative amount never leaves its policy's net premium below zero. Naming one that would as a mistake, and accepting every other, are only tested.
-- What a policy writes, earns and holds in reserve for a month doesn't depend on any change in a later month. No change alters its curve, the phrase that was chosen or one that disagrees, which with its term and any curve of its own decide whether it's listed for review.
-- Every line has a reserve, whose four figures are the sums of its own policies', and it earns what the totals say. Opening plus written less earned is closing, and closing is zero once all the line's policies have ended. The same holds for all lines together. Putting the figures in their table is only tested.
-- Each total for a line and a month is just what that line's policies earn in that month, and the totals add up to the net premium. Putting them in their table is only tested.
-- Every changes file among the options is loaded and handed to the reader of rows, or the run stops. With no such file, there are no changes. Reading the options and the rows is only tested.
-- Every policy that was read is assessed, by the phrase list that was read and with the changes that were read for its id, and passed on to the report. The report is printed only once all of it is made, and a run that makes one exits with 0 only if it printed it all.
+The proofs hold for every run that doesn't crash. They begin with what was read and end with the figures, so these jobs are **only tested**:
+- **Reading** the options and the files, and naming their mistakes. That includes taking in every policies file and every row, looking up a curve's name, and putting each date in the right month.
+- **Finding phrases** in a description: where each lies, how long it is and whether it's denied.
+- **Printing:** which tables appear, every cell that isn't named below, and writing them as text or CSV. That includes all the amounts and reasons.
 
-Also only tested: reading the files and naming their mistakes, the schedule table, the other cells of each table, which tables are printed, and writing the tables as text or CSV. Beside the examples, a slow model checks every cell of every table, on generated curves, phrase lists and policies whose descriptions have capitals, hyphens, denials, abbreviations and line breaks. Some have curves set by hand. They come in two files, with endorsements and cancellations shuffled and split among up to five files. Other generated tests check that splitting changes alters neither the report nor the row that a mistake names, that setting one policy's curve leaves the others' rows alone, and that every file on a command line is used or the run stops. A script runs the built program on 90,000 policies, 225,000 changes in up to 500 files, and 10,000 phrases.
+What follows is **proved**.
+
+Choosing a curve, from the phrases that were found in the policy's own description:
+- A negating phrase that isn't denied, in the same clause as a seasonal one, makes the policy uniform, even if another curve is set by hand. The two phrases that are named come from one clause.
+- Otherwise a policy whose curve is set by hand earns by that curve, which has weight in its term, and it has no phrase.
+- Otherwise the longest risk phrase chooses the curve, or the first found of two that are as long. With no risk phrase, the policy is uniform.
+- A denied phrase overrides nothing, and isn't a match.
+- A phrase disagrees with the longest match exactly when it points to another curve and isn't inside a longer risk phrase. Of several, the one that's picked ends first, or is the longer of two that end together.
+
+Cutting a description into clauses:
+- It's cut at every semicolon and line break, and nowhere else but at a `.`, `…`, `!` or `?`. Which of those four marks cut it is only tested.
+- No ASCII letter or digit is lost or moved, however long the clause. Lower case, the spaces between words and most other characters are only tested.
+
+Earning:
+- Every curve's weights sum to 10,000.
+- A policy earns by its chosen curve, or by the uniform one if that has no weight in its term. So little weight or a phrase that disagrees never changes a cent.
+- An endorsement earns by its policy's curve, or by the uniform one if that has no weight in the months that are left.
+- A premium and each endorsement are spread by themselves. Until any cancellation, a month earns the sum of its shares of them.
+- Each share is less than a cent from exact, is zero if its month has no weight, and never has the opposite sign to the amount that's spread. The leftover cents go to the months that lost the most, and to the earlier month in a tie.
+- A policy has an earned amount for each of its months, up to any cancellation's, and they sum to its net premium.
+- One policy's curve and amounts, and whether it's listed for review, don't depend on any other policy. So setting a curve by hand moves no other.
+
+Changes:
+- A cancellation's month earns just what's unearned and not refunded, which is nothing if the refund was left empty.
+- A refund that's typed as a negative amount never leaves its policy's net premium below zero. That every other refund is accepted is only tested.
+- An endorsement or a cancellation never alters what's written, earned or held in reserve for an earlier month. Nor does it alter a policy's curve, its phrase or whether it's listed for review.
+- Every changes file among the options is passed on to be read, or the run stops. With no such file, there are no changes.
+
+The report:
+- Every policy that was read is reported, using the phrase list that was read and the changes that were read for its id. The policies table has its id, the curve that it earned by and the phrase that was chosen.
+- The review table has one row, with its id, for each policy that isn't set by hand and that matched no phrase, has no weight or little weight in its term, or has a phrase that disagrees with its longest match. It has no other rows.
+- Each total for a line and a month is just what that line's policies earn in that month, and the totals add up to the net premium.
+- Every line has a reserve, whose four figures are the sums of its own policies', and it earns what the totals say. Opening plus written less earned is closing, and closing is zero once all the line's policies have ended. The same holds for all lines together.
+- Nothing is printed until the whole report is made, and a run that makes one exits with 0 only if it printed it all.
+
+How it's tested: beside the examples, a slow model checks every cell of every table, on generated curves, phrase lists and policies whose descriptions have capitals, hyphens, denials, abbreviations and line breaks. Some have curves set by hand. They come in two files, with endorsements and cancellations shuffled and split among up to five files. Other generated tests check that splitting changes alters neither the report nor the row that a mistake names, that setting one policy's curve leaves the others' rows alone, and that every file on a command line is used or the run stops. A script runs the built program on 90,000 policies, 225,000 changes in up to 500 files, and 10,000 phrases.
 
 Checked at run time: no sum overflows, and each change is in one of its policy's months. Premiums and changes that would break either are refused as they're read.

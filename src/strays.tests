@@ -1,7 +1,11 @@
 // These tests put stray quotes and commas in the files.
+import random
 import server/scenarios { CommandResult, run_command, write_file }
+import ./changes
 import ./main
+import ./policies
 import ./samples
+import ./sheet
 
 // Runs a test's commands on a machine that has the example lists and one policy.
 fn with_tool(scene: fn()) {
@@ -55,4 +59,59 @@ test "a stray quote in an ignored column doesn't lose changes" with scenarios {
     )
     expect run("--changes c.csv --csv policies p.csv") == refuses("c.csv: line 3", stray_quote)
   })
+}
+
+// In a row, # stands for its number.
+table Kind | header: Str                                         | row: Str {
+  policies | "policy,line,start,months,premium,description,note" | "M#,Auto,2027-01-15,12,5,Boat,new"
+  changes  | "policy,date,kind,premium,note"                     | "M,2027-06-20,endorsement,#,new"
+}
+
+// Returns how many policies or changes are read, or none if the file is refused.
+fn Kind.rows_read(self, text: Str) -> Int? {
+  files = [sheet.File { name: "typed.csv", text }]
+  {
+    match self {
+      :policies => policies.read(files, samples.curves_by_name()).size
+      :changes =>
+        changes.read(files, samples.written("M,Auto,2027-01-15,12,5,"))["M"].endorsements.size
+    }
+  } catch _ {
+    return none
+  }
+}
+
+type RowCount = Int where 1 <= it <= 5
+
+// Returns the header and the rows, with the columns in a shuffled order.
+fn Kind.cells(self, count: RowCount, seed: u8, padding: Str) -> List<List<Text>> {
+  List.filled_by(count + 1, at => {
+    line = if at == 0 { Text(@header) } else { @row.replace("#", "{at}") }
+    var cells = line.split(',').map(cell => "{padding}{cell}{padding}"), rng = random.new(seed)
+    rng.shuffle(edit cells)
+    cells
+  })
+}
+
+test "wherever two stray quotes are, every row is read or the file is refused" (
+  count: RowCount,
+  seed: u8,
+  lines: [u8; 2],
+  columns: [u8; 2],
+) {
+  kind = each(Kind.all)
+  line_break = each("\n", "\r\n")
+  var rows = kind.cells(count, seed, padding: each("", " "))
+  expect kind.rows_read(rows.map(row => row.join(",")).join(line_break)) == count
+
+  // The second quote is often in the first's column. After one in the header it always is, since
+  // there may otherwise be no whole date between them, which README.md gives as a limit.
+  (first, last) = (Int(lines[0]) % rows.size, Int(lines[1]) % rows.size)
+  (top, bottom) = (min(first, last), max(first, last))
+  opened = Int(columns[0]) % rows[0].size
+  closed = if top == 0 or each(true, false) { opened } else { Int(columns[1]) % rows[0].size }
+  rows[top][opened].insert(0, "\"")
+  rows[bottom][closed].add("\"")
+  read = kind.rows_read(rows.map(row => row.join(",")).join(line_break))
+  expect read is none or read == count
 }

@@ -29,7 +29,7 @@
 - `.`, `…`, `!` and `?` end a sentence, but never before a comma or a colon. `!)` and `?)` end one only before a capitalized word, which a word all in capitals isn't.
 - A full stop doesn't end a sentence if a letter or a digit comes right after it, in "No. 12", or after an abbreviation that leads into a name, such as St., Mr., ft. or e.g. After other abbreviations, such as Inc., hp. or etc., it ends one only before a capitalized word. Both lists are at the top of src/sentences.stet.
 - In a denial, as in a phrase, a hyphen, an en dash or a full stop that doesn't end a sentence counts as a space, and not as a symbol. So "leased or not - year-round" is denied, and "not part-time year-round" isn't.
-- A line break is any that Unicode has, including the vertical tab that word processors use.
+- A line break is any that Unicode has, including the vertical tab that word processors use. That holds in the guess at a stray quote too, where a tab or a no-break space counts as a space.
 - A risk phrase may choose `uniform`, which keeps ordinary risks off the review list. It competes by length like any other, but isn't seasonal, so a negating phrase beside it overrides nothing.
 - A phrase's length is in characters, counting one space between words and one on each side of a symbol. So "snow/ice" is as long as "snow / ice".
 - If several clauses have an override, the first is reported, with its longest seasonal phrase. Of several negating phrases that aren't denied, the one that ends first is reported, or the longer of two that end together.

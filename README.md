@@ -53,6 +53,8 @@ All are CSV in UTF-8 with a header row, as in examples/. Other columns are ignor
 | Policies | `policy`, `line`, `start` (2027-01-31), `months`, `premium` (1200.50, or negative for a return, but never 1.23E+06), `description`, and optionally `curve`, to set it by hand |
 | Changes | `policy`, `date`, `kind` (`endorsement` or `cancellation`) and `premium`. The rows may come in any order. |
 
+A stray `"` can make several rows into one cell. So in a policies or changes file, a cell is a mistake if it holds both a line break and a date like 2027-01-31 that has a comma on one side, and a comma or a line break on the other, spaces aside. That goes for ignored columns and the header too. The line that's named is the one where the row begins.
+
 ## The rules
 Phrases match whole words, in any case, and a hyphen counts as a space. A clause ends at a semicolon, a line break or the end of a sentence.
 
@@ -113,6 +115,7 @@ NOTES.md has the finer rules.
 - A denial reaches only two words. In "Snow plowing, not open all year round", "all year" is denied, but "year round" is three words from "not", so it overrides. The policy is uniform, and isn't listed.
 - A comma doesn't end a clause, and some full stops are guessed. "Main St. Office" is read as one clause, like "Lake St. Clair", and "J. Smith" as two, like "Coverage A. Office". A hyphen always counts as a space, so "first year - round trip" holds "year-round".
 - An override in one clause makes the whole policy uniform, so "Boat, year-round; snow plowing" is uniform, and isn't listed.
+- A stray quote is only guessed at, by a date between it and the next quote. Rows are still lost if no date there is a real one written like 2027-01-31, and the curves and phrases files aren't checked at all. The guess also refuses an honest cell of several lines that has "Surveyed, 2026-05-01, no faults". Put a word beside the date, as in "Surveyed on 2026-05-01, no faults".
 - The uniform curve is in whole basis points, so its months aren't exactly a twelfth each.
 - Part months aren't prorated. Each policy month earns in the calendar month in which it begins, so a year from 31 March earns from March to February.
 - `--as-of` doesn't cut off the other tables, which still include later policies and changes.

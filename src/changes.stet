@@ -24,29 +24,31 @@ pub fn read(files: [sheet.File], written: [Policy]) -> Map<Text, Changes> {
   var by_id = Map<Text, Changes>(), endorsed = List<Endorsed>(), gross = Gross.of(written)
   var cancellation_places = Map<Text, Place>()
   for position, file in files {
-    file.parse(text => sheet.each_row(text, columns, row => {
-      id = row.filled_cell("policy")
-      term = terms_by_id.get(id) else fail row.mistake("there's no policy \"{id}\"")
-      at = read_month(row, term)
-      place = Place { file: position, line: row.line }
-      edit changes = by_id.get_or_insert(id, Changes {})
-      match row.cell("kind") {
-        "endorsement" => {
-          if row.cell("premium").is_empty() { fail row.mistake("an endorsement needs a premium") }
-          changes.endorsements.push(Entry { at, amount: gross.read_premium(row) })
-          endorsed.push(Endorsed { id, at, place })
-        }
-        "cancellation" => {
-          if changes.cancellation is not none {
-            fail row.mistake("the policy \"{id}\" already has a cancellation")
+    file.parse(
+      text => sheet.each_row(text, columns, row => {
+        id = row.filled_cell("policy")
+        term = terms_by_id.get(id) else fail row.mistake("there's no policy \"{id}\"")
+        at = read_month(row, term)
+        place = Place { file: position, line: row.line }
+        edit changes = by_id.get_or_insert(id, Changes {})
+        match row.cell("kind") {
+          "endorsement" => {
+            if row.cell("premium").is_empty() { fail row.mistake("an endorsement needs a premium") }
+            changes.endorsements.push(Entry { at, amount: gross.read_premium(row) })
+            endorsed.push(Endorsed { id, at, place })
           }
+          "cancellation" => {
+            if changes.cancellation is not none {
+              fail row.mistake("the policy \"{id}\" already has a cancellation")
+            }
 
-          changes.cancellation = Cancellation { at, refund: read_refund(row, edit gross) }
-          cancellation_places[id] = place
+            changes.cancellation = Cancellation { at, refund: read_refund(row, edit gross) }
+            cancellation_places[id] = place
+          }
+          else => fail row.mistake("the kind isn't \"endorsement\" or \"cancellation\"")
         }
-        else => fail row.mistake("the kind isn't \"endorsement\" or \"cancellation\"")
-      }
-    }))
+      }, is_dated: true)
+    )
   }
 
   // A cancellation may be read after an endorsement that it rules out.

@@ -38,8 +38,10 @@ pub fn is_in_word(char: Char) -> Bool {
     or unicode.category(char) is :decimal_number | :nonspacing_mark | :spacing_mark
 }
 
-fn is_break(char: Char) -> Bool {
-  char is ';' | '\n' | '\u{b}' | '\u{c}' | '\r' | '\u{85}' | '\u{2028}' | '\u{2029}'
+fn is_break(char: Char) -> Bool { char == ';' or is_line_break(char) }
+
+pub fn is_line_break(char: Char) -> Bool {
+  char is '\n' | '\u{b}' | '\u{c}' | '\r' | '\u{85}' | '\u{2028}' | '\u{2029}'
 }
 
 // Whether a sentence can end with this.

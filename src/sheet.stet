@@ -1,6 +1,8 @@
 // Reads the CSV files that the user keeps, and says where a mistake in one is.
 import csv
+import time
 import unicode
+import ./sentences { is_line_break }
 
 pub data File { name: Text, text: Text }
 
@@ -46,10 +48,17 @@ pub fn Row.filled_cell(self, column: Str) -> Text {
 pub fn Row.mistake(self, take message: Text) -> Mistake { Mistake { line: @line, message } }
 
 // Calls `handle` for each row that isn't blank. The header has to name each of `columns` once, in
-// any order and any case, and each of `optional` once at most. It may name others.
-pub fn each_row(text: Str, columns: [Str], handle: fn(Row) fails Mistake, optional: [Str] = []) {
+// any order and any case, and each of `optional` once at most. It may name others. If every row has
+// a date, `is_dated` lets that show where a stray quote has made several rows into one.
+pub fn each_row(
+  text: Str,
+  columns: [Str],
+  handle: fn(Row) fails Mistake,
+  optional: [Str] = [],
+  is_dated: Bool = false,
+) {
   var reader = csv.reader(text, ',')
-  header = if next_filled_row(edit reader) { reader.row } else { List<Text>() }
+  header = if next_filled_row(edit reader, is_dated) { reader.row } else { List<Text>() }
   names = header.map(name => unicode.trim(name).lower_ascii())
   for column in columns + optional {
     count = names.count(name => name == column)
@@ -59,7 +68,7 @@ pub fn each_row(text: Str, columns: [Str], handle: fn(Row) fails Mistake, option
     }
   }
 
-  while next_filled_row(edit reader) {
+  while next_filled_row(edit reader, is_dated) {
     row = Row { line: reader.line, columns: names, cells: reader.row }
     if row.cells.size != names.size {
       fail row.mistake("a row has a different number of cells than the header")
@@ -70,13 +79,41 @@ pub fn each_row(text: Str, columns: [Str], handle: fn(Row) fails Mistake, option
 }
 
 // Returns false if only blank rows are left. A spreadsheet saves one as a line of commas.
-fn next_filled_row(edit reader: csv.Reader) -> Bool {
+fn next_filled_row(edit reader: csv.Reader, is_dated: Bool) -> Bool {
   loop {
     has_row = reader.next() catch e {
       fail Mistake { line: e.line, message: e.kind.message().text() }
     }
 
     if not has_row { return false }
+    if is_dated and reader.row.any(cell => seems_to_hold_rows(cell)) {
+      fail Mistake {
+        line: reader.line,
+        message: "a cell seems to hold other rows, so look for a stray quote",
+      }
+    }
+
     if reader.row.any(cell => not unicode.trim(cell).is_empty()) { return true }
   }
+}
+
+// Returns whether the cell has a line break, and a date that's set off as it would be in a row:
+// with a comma on one side, and a comma or a line break on the other.
+fn seems_to_hold_rows(cell: Str) -> Bool {
+  if not cell.chars.any(is_line_break) { return false }
+
+  var opener: Char? = none, piece = ""
+  for char in cell.chars {
+    if char != ',' and not is_line_break(char) {
+      piece.push_char(char)
+      continue
+    }
+
+    is_set_off = opener == ',' or (opener is not none and char == ',')
+    if is_set_off and time.Date.parse(unicode.trim(piece)) is not none { return true }
+    opener = char
+    piece.clear()
+  }
+
+  false
 }

@@ -73,3 +73,30 @@ test "unused columns and blank rows change nothing but line numbers" (
   expect names_in("{above}{header}\n{between}{row}\n{below}")
     == ["{blanks[0].size + blanks[1].size + 2}:Ann"]
 }
+
+// Returns whether a file with dates is refused for this cell, in a column that isn't used.
+fn looks_stray(cell: Str) -> Bool {
+  each_row("name,note\n\nAnn,\"{cell}\"", ["name"], _ => {}, is_dated: true) catch mistake {
+    expect mistake.line == 3 and mistake.message.contains("stray quote")
+    return true
+  }
+
+  false
+}
+
+test looks_stray {
+  "a\nb,2027-01-31,c"                => true
+  "a,2027-01-31,b\n"                 => true
+  "a\n2027-01-31,b"                  => true
+  "a,2027-01-31\r\nb"                => true
+  ",2027-01-31\u{b}"                 => true
+  "a\n2026-05-01\nb, 2027-01-31 ,c"  => true
+  "a\nb,\t2027-01-31\u{a0},c"        => true
+  "a,2027-01-31,b"                   => false
+  "a,\n2027-01-31\n,b"               => false
+  "2027-01-31,a\nb"                  => false
+  "a\nb,2027-01-31"                  => false
+  "a\nb, on 2027-01-31,c"            => false
+  "a\nb,2027-01-31 at noon,c"        => false
+  "a\nb,2027-01,1234-56-78,1/2/27,c" => false
+}

@@ -61,6 +61,42 @@ test "a stray quote in an ignored column doesn't lose changes" with scenarios {
   })
 }
 
+test "other cells of several lines are accepted, as is any in the lists" with scenarios {
+  with_tool(() => {
+    write_file(
+      "phrases.csv",
+      """
+        phrase,kind,curve,note
+        boat,risk,boat,"Added, 2026-05-01,
+        by the actuary"
+        jet ski,risk,boat,
+        snow plowing,risk,snow,
+        """,
+    )
+    write_file(
+      "p.csv",
+      """
+        ,policy,line,start,months,premium,description,,
+        1,M1,Marine,2027-01-15,12,1000.00,"Boat, motor, trailer, cover
+        Surveyed 2026-05-01, no faults, no claims, one owner",,
+        2,M2,Marine,2027-01-15,12,800.00,"Jet ski, 2026-05-01, new", ,
+        3,L1,Liability,2027-01-01,12,900.00,"Snow plowing since
+        2020-11-01
+        Two trucks",,
+        """,
+    )
+    expect run("--csv policies p.csv") == CommandResult {
+      stdout: """
+        policy,line,premium,curve,phrase,reason
+        M1,Marine,1000.00,boat,boat,longest match
+        M2,Marine,800.00,boat,jet ski,longest match
+        L1,Liability,900.00,snow,snow plowing,longest match
+
+        """,
+    }
+  })
+}
+
 // In a row, # stands for its number.
 table Kind | header: Str                                         | row: Str {
   policies | "policy,line,start,months,premium,description,note" | "M#,Auto,2027-01-15,12,5,Boat,new"

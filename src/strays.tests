@@ -97,6 +97,42 @@ test "other cells of several lines are accepted, as is any in the lists" with sc
   })
 }
 
+fn unnamed(column: Int) -> Text {
+  "there's text in column {column}, which has no name, so look for a stray comma"
+}
+
+test "a stray comma doesn't lose the end of a description" with scenarios {
+  with_tool(() => {
+    write_file(
+      "p.csv",
+      """
+        policy,line,start,months,premium,description,,
+        M1,Marine,2027-01-15,12,1000.00,Jet ski,,
+        M2,Marine,2027-01-15,12,1000.00,Boat, not seasonal,
+        """,
+    )
+    expect run("--csv policies p.csv") == refuses("p.csv: line 3", unnamed(7))
+  })
+}
+
+test "a stray comma doesn't lose the end of an amount" with scenarios {
+  with_tool(() => {
+    write_file("c.csv", "policy,date,kind,premium,,\nM1,2027-06-20,endorsement,1,200.00,")
+    expect run("--changes c.csv p.csv") == refuses("c.csv: line 2", unnamed(5))
+  })
+}
+
+test "text under an unnamed column is a mistake in the lists too" with scenarios {
+  (file, header, row, column) = each(
+    ("phrases.csv", "phrase,kind,curve, ", "boat,risk,boat,snow", 4),
+    ("curves.csv", "{samples.curves_csv.lines()[0]},,", "boat,10000{",0".repeat(11)},,5", 15),
+  )
+  with_tool(() => {
+    write_file(file, "{header}\n{row}")
+    expect run("p.csv") == refuses("{file}: line 2", unnamed(column))
+  })
+}
+
 // In a row, # stands for its number.
 table Kind | header: Str                                         | row: Str {
   policies | "policy,line,start,months,premium,description,note" | "M#,Auto,2027-01-15,12,5,Boat,new"

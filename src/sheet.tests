@@ -100,3 +100,36 @@ test looks_stray {
   "a\nb,2027-01-31 at noon,c"        => false
   "a\nb,2027-01,1234-56-78,1/2/27,c" => false
 }
+
+table Content | typed: Str {
+  empty       | ""
+  spaces      | " \u{a0}"
+  word        | "x"
+  zero        | "0"
+}
+
+// Each of `others` is a heading and the cell below it.
+test "a row is read just when all its text is under a heading, or before the first" (
+  others: List<(Content, Content)>,
+  position: u8,
+) {
+  var columns = others.map(((heading, cell)) => (heading.typed, cell.typed))
+  columns.insert(Int(position) % (others.size + 1), ("name", "Ann"))
+  text =
+    columns.map(column => column.0).join(",") + "\n" + columns.map(column => column.1).join(",")
+
+  var has_begun = false, is_dropped = false
+  for (heading, cell) in columns {
+    if not heading.is_blank() {
+      has_begun = true
+    } else if has_begun and not cell.is_blank() {
+      is_dropped = true
+    }
+  }
+
+  if is_dropped {
+    expect names_in(text) fails Mistake { line: 2, .. }
+  } else {
+    expect names_in(text) == ["2:Ann"]
+  }
+}

@@ -44,7 +44,7 @@ To print one table as CSV, add `--csv policies`, `--csv totals` or `--csv review
 It exits with 1 for a mistake in a file, which it names with its line, with 2 for a wrong option or a file that it can't read, and with 3 if the report couldn't be written.
 
 ## The files
-All are CSV in UTF-8 with a header row, as in examples/. Other columns are ignored. You can give several policies files, each with its own header. They're reported as one, in the order given, and an id may appear only once in them all. Several changes files are likewise booked as one, and the rules for changes hold across them all.
+All are CSV in UTF-8 with a header row, as in examples/. Columns with other names are ignored. You can give several policies files, each with its own header. They're reported as one, in the order given, and an id may appear only once in them all. Several changes files are likewise booked as one, and the rules for changes hold across them all.
 
 | File | Columns |
 |-|-|
@@ -52,6 +52,8 @@ All are CSV in UTF-8 with a header row, as in examples/. Other columns are ignor
 | Phrases | `phrase`, `kind` (`risk` or `negating`), and for a risk phrase its `curve`. "not seasonal" and "year-round" always negate. |
 | Policies | `policy`, `line`, `start` (2027-01-31), `months`, `premium` (1200.50, or negative for a return, but never 1.23E+06), `description`, and optionally `curve`, to set it by hand |
 | Changes | `policy`, `date`, `kind` (`endorsement` or `cancellation`) and `premium`. The rows may come in any order. |
+
+A stray comma can push text into a column with no name, so in every file, a cell there has to be blank. Unnamed columns that come before all the named ones, such as row numbers, are ignored.
 
 A stray `"` can make several rows into one cell. So in a policies or changes file, a cell is a mistake if it holds both a line break and a date like 2027-01-31 that has a comma on one side, and a comma or a line break on the other, spaces aside. That goes for ignored columns and the header too. The line that's named is the one where the row begins.
 
@@ -116,6 +118,7 @@ NOTES.md has the finer rules.
 - A comma doesn't end a clause, and some full stops are guessed. "Main St. Office" is read as one clause, like "Lake St. Clair", and "J. Smith" as two, like "Coverage A. Office". A hyphen always counts as a space, so "first year - round trip" holds "year-round".
 - An override in one clause makes the whole policy uniform, so "Boat, year-round; snow plowing" is uniform, and isn't listed.
 - A stray quote is only guessed at, by a date between it and the next quote. Rows are still lost if no date there is a real one written like 2027-01-31, and the curves and phrases files aren't checked at all. The guess also refuses an honest cell of several lines that has "Surveyed, 2026-05-01, no faults". Put a word beside the date, as in "Surveyed on 2026-05-01, no faults".
+- A stray comma isn't noticed if it pushes text into an ignored column that has a name, and the row is no longer than the header. So `1,200.00` is still read as 1.00 if a column `note` takes the rest.
 - The uniform curve is in whole basis points, so its months aren't exactly a twelfth each.
 - Part months aren't prorated. Each policy month earns in the calendar month in which it begins, so a year from 31 March earns from March to February.
 - `--as-of` doesn't cut off the other tables, which still include later policies and changes.

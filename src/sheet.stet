@@ -68,10 +68,20 @@ pub fn each_row(
     }
   }
 
+  // A stray comma pushes text to the right, so columns before the first name can't have any of it.
+  first_named = names.find_where(name => not name.is_empty()) else panic("the header isn't blank")
   while next_filled_row(edit reader, is_dated) {
     row = Row { line: reader.line, columns: names, cells: reader.row }
     if row.cells.size != names.size {
       fail row.mistake("a row has a different number of cells than the header")
+    }
+
+    for at in first_named..names.size {
+      if names[at].is_empty() and not unicode.trim(row.cells[at]).is_empty() {
+        fail row.mistake(
+          "there's text in column {at + 1}, which has no name, so look for a stray comma"
+        )
+      }
     }
 
     handle(row)

@@ -69,7 +69,14 @@ test "unused columns and blank rows change nothing but line numbers" (
   header = left.map(column => "{column.heading},").join("")
     + "name"
     + right.map(column => ",{column.heading}").join("")
-  row = "x,".repeat(left.size) + "Ann" + ",y".repeat(right.size)
+  var row = ""
+  for at, column in left {
+    row.add(
+      if column is :blank and left[..at].any(other => other is not :blank) { "," } else { "x," }
+    )
+  }
+
+  row.add("Ann" + right.map(column => if column is :blank { "," } else { ",y" }).join(""))
   expect names_in("{above}{header}\n{between}{row}\n{below}")
     == ["{blanks[0].size + blanks[1].size + 2}:Ann"]
 }

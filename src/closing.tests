@@ -450,3 +450,58 @@ test "a full refund is accepted, and so is an empty or a zero one on a return pr
       """)
   })
 }
+
+test "endorsements can't take a policy below zero, and the most negative is named" with scenarios {
+  with_tool(() => {
+    write_policies("p.csv", boat_rows)
+    write_changes("M1,2027-09-01,cancellation,-10.00\nM1,2027-05-10,endorsement,-25.00", "may.csv")
+    write_changes(
+      """
+        M1,2027-06-02,endorsement,78.00
+        M1,2027-06-20,endorsement,-9000.00
+        M1,2027-06-25,endorsement,-5.00
+        """,
+      "jun.csv",
+    )
+    expect run("--changes may.csv --changes jun.csv --csv policies p.csv") == refuses(
+      "jun.csv: line 3: the policy's premium and endorsements come to -7952.00, which is below zero"
+    )
+  })
+}
+
+test "a mistyped endorsement is refused, as the same slip in a refund is" with scenarios {
+  with_tool(() => {
+    write_policies("p.csv", boat_rows)
+    write_changes("M1,2027-06-20,{each("endorsement", "cancellation")},-9000.00")
+    result = run("--changes changes.csv p.csv")
+    expect result.exit_code == 1 and result.stderr.starts_with("seasonal: changes.csv: line 2: ")
+  })
+}
+
+test "only the sum of the endorsements counts, and a return premium isn't checked" with scenarios {
+  with_tool(() => {
+    write_policies(
+      "p.csv",
+      """
+        E1,Marine,2027-06-01,3,620.00,Boat
+        E2,Marine,2027-06-01,3,620.00,Boat
+        E3,Marine,2027-06-01,3,-620.00,Boat
+        """,
+    )
+    write_changes(
+      """
+        E1,2027-06-10,endorsement,-620.00
+        E2,2027-06-10,endorsement,-700.00
+        E3,2027-07-01,endorsement,-42.00
+        """,
+      "a.csv",
+    )
+    write_changes("E2,2027-08-01,endorsement,100.00", "b.csv")
+    expect run("--changes a.csv --changes b.csv --csv policies p.csv") == prints("""
+      policy,line,premium,curve,phrase,reason
+      E1,Marine,0.00,boat,boat,longest match
+      E2,Marine,20.00,boat,boat,longest match
+      "E3","Marine","-662.00","boat","boat","longest match"
+      """)
+  })
+}

@@ -1,6 +1,6 @@
 // Gives a policy its curve and its earned amounts, and says whether a person should look at it.
 import ./booking { Changes, Ledger }
-import ./changes { refunds_are_covered }
+import ./changes { are_covered }
 import ./choosing { Choice }
 import ./curves { Curve }
 import ./disagreeing
@@ -25,6 +25,11 @@ pub type Assessment {
   claim if @changes == Changes {} {
     earning.spread(@policy.premium, @curve, @policy.term) == @ledger.earned
       and @ledger.earned.sum(amount => amount.units) == @policy.premium.units
+  }
+
+  // Endorsements never take a premium of zero or more below zero.
+  claim if @policy.premium >= 0 {
+    @policy.premium.units + @changes.endorsements.sum(entry => entry.amount.units) >= 0
   }
 
   // A typed refund never takes the net premium below zero.
@@ -57,7 +62,7 @@ pub fn assess_all(
   changes_by_id: Map<Text, Changes>,
   phrase_list: PhraseList,
 ) -> List<Assessment> {
-  proved require refunds_are_covered(written, changes_by_id)
+  proved require are_covered(written, changes_by_id)
   claim result.size == written.size and every at, policy in written { result[at].policy == policy }
   claim every at, policy in written {
     result[at].changes == (changes_by_id.get(policy.id) else Changes {})
@@ -95,6 +100,7 @@ fn rival_of(choice: Choice, found: [List<Mention>]) -> Phrase? {
 }
 
 fn assess(policy: Policy, changes: Changes, choice: Choice, rival: Phrase?) -> Assessment {
+  proved require changes.endorsements_are_covered(policy.premium)
   proved require changes.refund_is_covered(policy.premium)
   proved require respects_own_curve(policy, choice, rival)
   claim result.policy == policy and result.changes == changes
@@ -148,7 +154,7 @@ pub proof fn changes_alter_only_amounts(
   other: Map<Text, Changes>,
   phrase_list: PhraseList,
 ) {
-  require refunds_are_covered(written, one), refunds_are_covered(written, other)
+  require are_covered(written, one), are_covered(written, other)
   claim if assess_all(written, one, phrase_list) returns these
       and assess_all(written, other, phrase_list) returns those {
     every at in 0..written.size {
@@ -168,7 +174,7 @@ pub proof fn other_policies_alter_nothing(
   changes_by_id: Map<Text, Changes>,
   phrase_list: PhraseList,
 ) {
-  require refunds_are_covered(one, changes_by_id), refunds_are_covered(other, changes_by_id)
+  require are_covered(one, changes_by_id), are_covered(other, changes_by_id)
   require at < one.size, at < other.size, one[at] == other[at]
   claim if assess_all(one, changes_by_id, phrase_list) returns these
       and assess_all(other, changes_by_id, phrase_list) returns those {

@@ -25,6 +25,11 @@ pub fn Changes.before_refund(self, premium: Usd) -> Usd {
   premium + @endorsements.sum(entry => entry.amount)
 }
 
+// A return premium is already below zero, so its endorsements have no limit.
+pub spec fn Changes.endorsements_are_covered(self, premium: Usd) -> Bool {
+  premium < 0 or premium.units + @endorsements.sum(entry => entry.amount.units) >= 0
+}
+
 // A refund that's zero or left empty is never too large, even on a return premium.
 pub fn Changes.refund_is_too_large(self, premium: Usd) -> Bool {
   claim result == not @refund_is_covered(premium)

@@ -11,7 +11,7 @@ data Endorsed { id: Text, at: Size, place: Place }
 
 // Reads the files as one, and returns the changes of each policy that has any, by its id.
 pub fn read(files: [sheet.File], written: [Policy]) -> Map<Text, Changes> {
-  claim if succeeds { refunds_are_covered(written, result) }
+  claim if succeeds { are_covered(written, result) }
   claim if files.is_empty() { succeeds and result.is_empty() }
 
   // No file is left out.
@@ -78,9 +78,12 @@ pub fn read(files: [sheet.File], written: [Policy]) -> Map<Text, Changes> {
   by_id
 }
 
-pub spec fn refunds_are_covered(written: [Policy], by_id: Map<Text, Changes>) -> Bool {
+// Whether no policy's endorsements or refund take back more than it has.
+pub spec fn are_covered(written: [Policy], by_id: Map<Text, Changes>) -> Bool {
   every policy in written {
-    if by_id.get(policy.id) is some(changes) { changes.refund_is_covered(policy.premium) }
+    if by_id.get(policy.id) is some(changes) {
+      changes.endorsements_are_covered(policy.premium) and changes.refund_is_covered(policy.premium)
+    }
   }
 }
 

@@ -108,6 +108,52 @@ fn endorsing(id: Str, amounts: [i16]) -> Text {
   amounts.map(cents => "{id},2027-05-31,endorsement,{Usd.units(cents)}\n").join("")
 }
 
+fn below_zero(total: Str) -> Text {
+  "the policy's premium and endorsements come to {total}, which is below zero"
+}
+
+// There are few amounts, so that they often tie, or come to exactly zero or a cent less.
+table Holder | id: Str | premium_cents: Int {
+  first      | "A"     | 100
+  second     | "B"     | 100
+  free       | "C"     | 0
+  returned   | "D"     | -1
+}
+
+table Amount | cents: Int {
+  raise      | 100
+  nothing    | 0
+  cent       | -1
+  half       | -50
+  whole      | -100
+}
+
+test "endorsements are refused just when they take a premium below zero, on the right line" (
+  rows: List<(Holder, Amount)>,
+) {
+  written = samples.written(
+    Holder.all
+      .map(holder => "{holder.id},Auto,2027-03-15,6,{Usd.units(holder.premium_cents)},\n")
+      .join("")
+  )
+  file = samples.changes_file(
+    rows
+      .map(((holder, amount)) => "{holder.id},2027-04-01,endorsement,{Usd.units(amount.cents)}\n")
+      .join("")
+  )
+  for at, (holder, amount) in rows {
+    own = rows.filter(row => row.0 == holder).map(row => row.1.cents)
+    total = holder.premium_cents + own.sum()
+    if holder.premium_cents >= 0 and total < 0 and own.min() == amount.cents {
+      mistake = Mistake { line: at + 2, message: below_zero(Usd.units(total).text()) }
+      expect read([file], written) fails sheet.BadFile { name: "changes.csv", mistake }
+      return
+    }
+  }
+
+  expect read([file], written).values().sum(changes => changes.endorsements.size) == rows.size
+}
+
 test "of two refunds that are too large, the first that was read is named" {
   (first, second, total) = each(("A", "B", "100.00"), ("B", "A", "-100.00"))
   rows = "{first},2027-05-01,cancellation,-900\n{second},2027-04-01,cancellation,-900"

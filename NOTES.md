@@ -21,6 +21,7 @@
 15. A policy with a curve of its own earns by that curve, unless rule 4 makes it uniform. That curve is `uniform` or in the curves file, and has weight in the policy's term, or the run stops.
 16. A policy with no curve of its own is reported exactly as it would be with no `curve` column.
 17. Setting one policy's curve never changes another policy's curve, earnings or place on the review list.
+18. A premium of zero or more and its endorsements never add up to less than zero.
 
 ## Other rules that a user would notice
 - The uniform curve gives January, April, July and October 834 basis points, and the other months 833. So a premium of 1,200.00 earns 100.08 or 99.96 a month.
@@ -43,7 +44,7 @@
 - An amount with a fraction of a cent is refused, and not rounded. So is one with a comma, or with an exponent, such as 1.23E+06.
 - A term has to end by the year 9999, and the premiums of all the policies and changes, without their signs, can't add up to more than 92,233,720,368,547,758.07. A refund that's left empty doesn't count toward that.
 - An endorsement in its policy's cancellation month is accepted, even if its day is later. All of it is unearned.
-- Two mistakes are named only once every row of every changes file has been read without another. An endorsement that's later than its cancellation comes first, and then a refund that's too large. Of several of one kind, the first that was read is named.
+- Three mistakes are named only once every row of every changes file has been read without another. An endorsement that's later than its cancellation comes first, then endorsements that take a premium below zero, and then a refund that's too large. Of several of one kind, the one whose line was read first is named.
 - With no policies, the reserve in the text report has just "All lines", at zero. `--as-of` has no effect on the other CSV tables.
 - Totals are reported by line and then year.
 - In CSV output, a cell that a spreadsheet would run as a formula gets a `'` before it. A row with a semicolon or a negative amount is all in quotes.

@@ -105,6 +105,7 @@ The name is `uniform` or one from the curves file, spelled exactly. Any other is
 Only the month of a change's date counts, and it has to be one of the policy's original months.
 
 - An **endorsement** adds its premium, which may be negative. That's spread by itself, from its month to the end of the original term. It uses the curve that the policies table shows, or the uniform one if that has no weight in those months. It can't be in a later month than its policy's cancellation.
+- A premium of zero or more and **all its endorsements**, in all the files, can't add up to less than zero. Only that sum counts, and a negative premium isn't checked. The mistake is on the line of the policy's most negative endorsement, or the first read in a tie.
 - A **cancellation** ends the policy, and there can be only one. What the policy and its endorsements would have earned from that month on is *unearned*. The premium is the refund, as a negative amount or zero, and if it's empty, all that's unearned is reversed, even if that writes an amount above zero, as it does on a return premium. The month earns what's unearned and not refunded, even out of season or below zero.
 - A **refund** that's typed can't be larger than the policy's premium and all its endorsements together. A refund of zero is accepted on any policy.
 
@@ -156,6 +157,7 @@ Earning:
 
 Changes:
 - A cancellation's month earns just what's unearned and not refunded, which is nothing if the refund was left empty.
+- A premium of zero or more and its endorsements never add up to less than zero. That all other endorsements are accepted is only tested.
 - A refund that's typed as a negative amount never leaves its policy's net premium below zero. That every other refund is accepted is only tested.
 - An endorsement or a cancellation never alters what's written, earned or held in reserve for an earlier month. Nor does it alter a policy's curve, its phrase or whether it's listed for review.
 - Every changes file among the options is passed on to be read, or the run stops. With no such file, there are no changes.

@@ -26,6 +26,12 @@ pub fn Changes.before_refund(self, premium: Usd) -> Usd {
 }
 
 // A return premium is already below zero, so its endorsements have no limit.
+pub fn Changes.endorse_below_zero(self, premium: Usd) -> Bool {
+  claim result == not @endorsements_are_covered(premium)
+
+  premium >= 0 and @before_refund(premium) < 0
+}
+
 pub spec fn Changes.endorsements_are_covered(self, premium: Usd) -> Bool {
   premium < 0 or premium.units + @endorsements.sum(entry => entry.amount.units) >= 0
 }

@@ -7,7 +7,7 @@ import ./sheet { Place }
 
 const columns: [Str; 4] = ["policy", "date", "kind", "premium"]
 
-data Endorsed { id: Text, at: Size, place: Place }
+data Endorsed { id: Text, entry: Entry, place: Place }
 
 // Reads the files as one, and returns the changes of each policy that has any, by its id.
 pub fn read(files: [sheet.File], written: [Policy]) -> Map<Text, Changes> {
@@ -34,8 +34,9 @@ pub fn read(files: [sheet.File], written: [Policy]) -> Map<Text, Changes> {
         match row.cell("kind") {
           "endorsement" => {
             if row.cell("premium").is_empty() { fail row.mistake("an endorsement needs a premium") }
-            changes.endorsements.push(Entry { at, amount: gross.read_premium(row) })
-            endorsed.push(Endorsed { id, at, place })
+            entry = Entry { at, amount: gross.read_premium(row) }
+            changes.endorsements.push(entry)
+            endorsed.push(Endorsed { id, entry, place })
           }
           "cancellation" => {
             if changes.cancellation is not none {
@@ -54,12 +55,27 @@ pub fn read(files: [sheet.File], written: [Policy]) -> Map<Text, Changes> {
   // A cancellation may be read after an endorsement that it rules out.
   for endorsement in endorsed {
     if by_id[endorsement.id].cancellation is some(cancellation)
-        and cancellation.at < endorsement.at {
+        and cancellation.at < endorsement.entry.at {
       fail endorsement.place.mistake(
         files,
         "the endorsement is in a later month than its policy's cancellation",
       )
     }
+  }
+
+  // Only the sum counts, so one that's read later can make up for another.
+  below_zero = written.filter(policy => {
+    by_id.get(policy.id) is some(changes) and changes.endorse_below_zero(policy.premium)
+  })
+
+  if not below_zero.is_empty() {
+    places = most_negative_places(endorsed)
+    policy = below_zero.min_by(each => places[each.id]) else panic("it isn't empty")
+    total = by_id[policy.id].before_refund(policy.premium)
+    fail places[policy.id].mistake(
+      files,
+      "the policy's premium and endorsements come to {total}, which is below zero",
+    )
   }
 
   // Endorsements that are read later count toward a refund's limit too.
@@ -85,6 +101,16 @@ pub spec fn are_covered(written: [Policy], by_id: Map<Text, Changes>) -> Bool {
       changes.endorsements_are_covered(policy.premium) and changes.refund_is_covered(policy.premium)
     }
   }
+}
+
+// Returns where each policy's most negative endorsement is, or the first read in a tie.
+fn most_negative_places(endorsed: [Endorsed]) -> Map<Text, Place> {
+  var places = Map<Text, Place>()
+  for endorsement in endorsed.sorted_by(each => each.entry.amount) {
+    if not places.has(endorsement.id) { places[endorsement.id] = endorsement.place }
+  }
+
+  places
 }
 
 fn read_refund(row: sheet.Row, edit gross: Gross) -> Usd? {

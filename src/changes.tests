@@ -47,11 +47,11 @@ test "a bad change is refused on its line" {
 }
 
 test "the limit on premiums covers the policies and the changes together" {
-  the_rest = "A,2027-04-01,endorsement,-92233720368547558.07\n"
+  the_rest = "B,2027-04-01,endorsement,-92233720368547558.07\n"
   expect read_rows(the_rest).size == 1
-  expect read_rows(the_rest + "B,2027-04-01,cancellation,").size == 2
+  expect read_rows(the_rest + "A,2027-04-01,cancellation,").size == 2
   one_cent_more = each("endorsement,0.01", "endorsement,-0.01", "cancellation,-0.01")
-  expect read_rows(the_rest + "B,2027-04-01,{one_cent_more}") fails Mistake {
+  expect read_rows(the_rest + "A,2027-04-01,{one_cent_more}") fails Mistake {
     line: 3,
     message: "the premiums are too large to add up",
   }
@@ -96,7 +96,10 @@ test "a refund can be as large as the premium and all the endorsements, and no l
   rows = endorsing(id, earlier)
     + "{id},2027-05-01,cancellation,-{Usd.units(refunded)}\n"
     + endorsing(id, later)
-  if refunded == 0 or refunded <= total {
+  if premium_cents >= 0 and total < 0 {
+    message = below_zero(Usd.units(total).text())
+    expect read_rows(rows) fails Mistake { message, .. }
+  } else if refunded == 0 or refunded <= total {
     expect read_rows(rows)[id].cancellation?.refund == Usd.units(-refunded)
   } else {
     (line, message) = (earlier.size + 2, too_large(Usd.units(total).text()))
@@ -159,6 +162,16 @@ test "of two refunds that are too large, the first that was read is named" {
   rows = "{first},2027-05-01,cancellation,-900\n{second},2027-04-01,cancellation,-900"
   message = too_large(total)
   expect read_rows(rows) fails Mistake { line: 2, message }
+}
+
+test "a sum below zero is named after a late endorsement, and before a refund that's too large" {
+  rows = "B,2027-05-01,cancellation,-1\nA,2027-04-01,endorsement,-100.01\n"
+  message = below_zero("-0.01")
+  expect read_rows(rows) fails Mistake { line: 3, message }
+  expect read_rows(rows + "B,2027-06-01,endorsement,5") fails Mistake {
+    line: 4,
+    message: "the endorsement is in a later month than its policy's cancellation",
+  }
 }
 
 test "a late endorsement is named before the refund that it would make too large" {

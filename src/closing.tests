@@ -327,6 +327,7 @@ type Month = Int where 5 <= it <= 7
 table Action     | cells: Str {
   raise          | "endorsement,78.00"
   lower          | "endorsement,-50.00"
+  lower_greatly  | "endorsement,-1050.00"
   raise_hugely   | "endorsement,50000000000000000.00"
   cancel         | "cancellation,"
   cancel_and_pay | "cancellation,-1000.00"

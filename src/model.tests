@@ -38,9 +38,14 @@ fn Written.last_month(self) -> Int {
   if @cancellation is some(ending) { Int(ending.when) % @months } else { @months - 1 }
 }
 
-// Returns the endorsements, each with its policy month.
+// Returns the endorsements, each with its policy month. The last is raised if they'd take the
+// premium below zero. That would be refused, which changes.tests tries.
 fn Written.endorsed(self) -> List<(Int, Int)> {
-  @endorsements.map(change => (Int(change.when) % (@last_month() + 1), Int(change.cents)))
+  var endorsed =
+    @endorsements.map(change => (Int(change.when) % (@last_month() + 1), Int(change.cents)))
+  total = @cents + endorsed.sum(((_, cents)) => cents)
+  if @cents >= 0 and total < 0 { endorsed[endorsed.size - 1].1 -= total }
+  endorsed
 }
 
 // Returns the refund that's typed, if any. A larger one would be refused, which changes.tests

@@ -159,7 +159,42 @@ test "an override keeps a policy uniform, whatever is set by hand" with scenario
       2,Misc,100.00,uniform,not seasonal,overrides boat
       3,Misc,100.00,uniform,,set by hand
       """)
-    expect run("--csv review p.csv") == prints("policy,reason,description")
+    expect run("--csv review p.csv") == prints("""
+      policy,reason,description
+      1,boat is set by hand but overridden,"Boat, year-round"
+      2,snow is set by hand but overridden,"Boat, not seasonal"
+      """)
+  })
+}
+
+test "a policy is listed for review if its own curve is overridden" with scenarios {
+  with_tool(() => {
+    write_policies("""
+      L1,Misc,2027-01-15,12,1000.00,"Snow plowing, never year-round",snow
+      L2,Misc,2027-01-15,12,1000.00,"Boat, year-round; snow plowing",snow
+      L3,Misc,2027-01-15,12,1000.00,"Boat, year-round",uniform
+      L4,Misc,2027-01-15,12,1000.00,"Boat, year-round",
+      L5,Misc,2027-01-15,12,1000.00,"Plowing, year-round contract",snow
+      """)
+    expect run("p.csv") == prints("""
+      Policies
+      policy  line  premium  curve    phrase      reason
+      L1      Misc  1000.00  uniform  year-round  overrides snow plowing
+      L2      Misc  1000.00  uniform  year-round  overrides boat
+      L3      Misc  1000.00  uniform              set by hand
+      L4      Misc  1000.00  uniform  year-round  overrides boat
+      L5      Misc  1000.00  snow                 set by hand
+
+      Earned by line of business
+      line       year     jan     feb     mar     apr     may     jun     jul     aug     sep     oct     nov     dec    total
+      Misc       2027  633.60  583.20  433.20  333.60  333.20  333.20  333.60  333.20  333.20  333.60  433.20  583.20  5000.00
+      All lines  2027  633.60  583.20  433.20  333.60  333.20  333.20  333.60  333.20  333.20  333.60  433.20  583.20  5000.00
+
+      For review
+      policy  reason                              description
+      L1      snow is set by hand but overridden  Snow plowing, never year-round
+      L2      snow is set by hand but overridden  Boat, year-round; snow plowing
+      """)
   })
 }
 

@@ -136,6 +136,13 @@ pub fn for_review(assessments: [Assessment]) -> List<Assessment> {
     if is_doubtful(assessment) { result.has(assessment) }
   }
 
+  // A curve that's set by hand is never dropped without a word.
+  claim every assessment in assessments {
+    if assessment.policy.own_curve is some(own) {
+      assessment.curve == own or result.has(assessment)
+    }
+  }
+
   assessments.filter(assessment => assessment.doubt() is not none)
 }
 

@@ -1,14 +1,14 @@
 # Notes
 
 ## Open questions about the spec
-- Should a curve that's set by hand beat a negating phrase's override? Take "Boat, year-round" with `boat` in its `curve` cell. The ticket puts that cell above no match and the longest match, but doesn't mention overrides, and SPEC.md and rule 4 say that such a policy is always uniform. So for now it stays uniform, its reason is still `overrides boat`, and it isn't listed for review. To give it a seasonal curve, its description has to change.
+None.
 
 ## Rules that must always hold
 1. No curve is used unless its twelve weights sum to exactly 10,000 basis points.
 2. What a policy earns adds up to its net premium, to the cent. That's its premium, its endorsements and its refund.
 3. A policy earns only in its own months, and in none after its cancellation's. Its premium and each endorsement are spread by themselves, with each month within a cent of its share by the curve. The leftover cents go to the months that lost the most, and then to the earlier one. A cancellation's month instead earns just what's unearned and not refunded.
 4. A negating phrase that isn't denied, in the same clause as a seasonal phrase, always makes the policy uniform, however long the seasonal phrase is. That holds even if another curve is set by hand. A denied one overrides nothing, and isn't a match.
-5. Unless its curve is set by hand, a policy whose text matches no phrase is uniform. A policy is listed for review, once, exactly when it has no curve of its own and either no phrase matched, its curve has no weight or little weight in its term, or its longest match has a phrase that disagrees.
+5. Unless its curve is set by hand, a policy whose text matches no phrase is uniform. A policy is listed for review, once, exactly when it has a curve of its own, other than `uniform`, that's overridden, or else it has no curve of its own and either no phrase matched, its curve has no weight or little weight in its term, or its longest match has a phrase that disagrees.
 6. The totals count every policy's cents once, under its own line of business and in the right month.
 7. A mistake in an input stops the run and is named. I never get a report that quietly leaves something out.
 8. Being listed for disagreeing phrases or little weight never changes a cent that a policy earns.
@@ -18,7 +18,7 @@
 12. The report is the same however I split my changes among files.
 13. Every file that I name is used, or the run stops and says why.
 14. A typed refund never takes a policy's net premium below zero.
-15. A policy with a curve of its own earns by that curve, unless rule 4 makes it uniform. That curve is `uniform` or in the curves file, and has weight in the policy's term, or the run stops.
+15. A policy with a curve of its own either earns by that curve or is listed for review. Only rule 4 keeps it from earning by it. That curve is `uniform` or in the curves file, and has weight in the policy's term, or the run stops.
 16. A policy with no curve of its own is reported exactly as it would be with no `curve` column.
 17. Setting one policy's curve never changes another policy's curve, earnings or place on the review list.
 18. A premium of zero or more and its endorsements never add up to less than zero.

@@ -72,12 +72,13 @@ A policy is listed for review once at most, for the first of these reasons that 
 
 | Reason | When |
 |-|-|
+| `CURVE is set by hand but overridden` | The policy's `curve` cell names a curve other than `uniform`, and rule 1 kept it from being used. |
 | `no phrase matched` | The description holds no phrase, or only denied ones. |
 | `CURVE has no weight in the term` | The chosen curve couldn't be used. |
 | `CURVE has little weight in the term` | Its weights over the term's months average less than 200 basis points. |
 | `also matches PHRASE` | The longest match chose the curve, and another phrase points to a different one. Every negating phrase points to uniform, even a denied one. A phrase doesn't count where it lies wholly inside a longer risk phrase, as "boat" does in "winter boat storage". |
 
-The last two change only the review table. An override is never listed, and nor is a policy whose curve is set by hand.
+The first and the last two change only the review table. Only the first applies to an override, or to a policy whose curve is set by hand.
 
 ## Setting a curve by hand
 Once you've reviewed a policy, name its curve in the column `curve`. Some files in a run may have that column and others not. Where the cell is empty, the phrases choose.
@@ -99,7 +100,7 @@ L1      Liability   600.00  uniform           set by hand
 
 The name is `uniform` or one from the curves file, spelled exactly. Any other is a mistake, and so is a curve with no weight in the policy's whole term. The policy earns by that curve, and its changes follow it as they would any other. It isn't listed for review, even if the curve has little weight in its term.
 
-**An override still wins.** Rule 1 above holds whatever the cell says, so "Boat, year-round" with `boat` in it stays uniform, and its reason is still `overrides boat`. To give such a policy a seasonal curve, change its description.
+**An override still wins.** Rule 1 above holds whatever the cell says, so "Boat, year-round" with `boat` in it stays uniform, and its reason is still `overrides boat`. It's listed for review, as `boat is set by hand but overridden`. To give such a policy a seasonal curve, change its description.
 
 ## Changes and the reserve
 Only the month of a change's date counts, and it has to be one of the policy's original months.
@@ -164,7 +165,8 @@ Changes:
 
 The report:
 - Every policy that was read is reported, using the phrase list that was read and the changes that were read for its id. The policies table has its id, the curve that it earned by and the phrase that was chosen.
-- The review table has one row, with its id, for each policy that isn't set by hand and that matched no phrase, has no weight or little weight in its term, or has a phrase that disagrees with its longest match. It has no other rows.
+- A policy with a curve of its own either earns by that curve or is listed for review.
+- The review table has one row, with its id, for each policy whose own curve isn't `uniform` and is overridden, and for each that has no curve of its own and that matched no phrase, has no weight or little weight in its term, or has a phrase that disagrees with its longest match. It has no other rows.
 - Each total for a line and a month is just what that line's policies earn in that month, and the totals add up to the net premium.
 - Every line has a reserve, whose four figures are the sums of its own policies', and it earns what the totals say. Opening plus written less earned is closing, and closing is zero once all the line's policies have ended. The same holds for all lines together.
 - Nothing is printed until the whole report is made, and a run that makes one exits with 0 only if it printed it all.

@@ -8,7 +8,12 @@ import ./earning
 import ./phrases { Mention, Phrase, PhraseList }
 import ./policies { Policy }
 
-pub type Doubt = no_weight | little_weight | no_match | also_matches(Phrase)
+pub type Doubt =
+  | no_weight
+  | little_weight
+  | no_match
+  | also_matches(Phrase)
+  | overridden(own_curve: Curve)
 
 pub type Assessment {
   pub readonly policy: Policy,
@@ -120,8 +125,12 @@ pub fn Assessment.doubt(self) -> Doubt? {
     == (@policy.own_curve is none and earning.has_little_weight(@choice.curve, @policy.term))
   claim if result is some(:also_matches(phrase)) { @rival == phrase }
   claim if result is some(:no_match) { @choice.reason is :no_match }
+  claim if result is some(:overridden(own)) {
+    @policy.own_curve == own and @choice.reason is :overrides(_)
+  }
 
   if @choice.reason is :set_by_hand { return none }  // It has been reviewed.
+  if @policy.own_curve is some(own) and own != @curve { return :overridden(own) }
   if @is_out_of_season() { return :no_weight }
   if earning.has_little_weight(@choice.curve, @policy.term) { return :little_weight }
   if @choice.reason is :no_match { return :no_match }
@@ -147,11 +156,14 @@ pub fn for_review(assessments: [Assessment]) -> List<Assessment> {
 }
 
 spec fn is_doubtful(assessment: Assessment) -> Bool {
-  assessment.policy.own_curve is none
-    and (assessment.choice.reason is :no_match
+  if assessment.policy.own_curve is some(own) {
+    assessment.choice.reason is :overrides(_) and own != curves.uniform()
+  } else {
+    assessment.choice.reason is :no_match
       or assessment.curve != assessment.choice.curve
       or earning.has_little_weight(assessment.choice.curve, assessment.policy.term)
-      or assessment.rival is not none)
+      or assessment.rival is not none
+  }
 }
 
 // Changes never alter a curve, a phrase, a reason or whether a policy is listed for review.

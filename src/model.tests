@@ -263,8 +263,10 @@ fn model(lists: Lists, book: [Written], as_of: Str) -> Expected {
     net = dollars(amounts.written.sum())
     expected.policies.push("{id}|{line}|{net}|{verdict.curve}|{verdict.phrase}|{verdict.reason}")
     description = one_line(policy.description.typed())
-    if own_curve is not none {
-      // It has been reviewed.
+    if own_curve is some(curve) {
+      if verdict.reason != "set by hand" {
+        expected.review.push("{id}|{curve} is set by hand but overridden|{description}")
+      }
     } else if is_out_of_season or verdict.phrase == "" {
       expected.review.push("{id}|{verdict.reason}|{description}")
     } else if lists.weights(verdict.curve, policy).sum() / policy.months < 200 {

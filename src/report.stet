@@ -171,6 +171,7 @@ fn review_reason(assessment: Assessment) -> Text {
     :no_weight | :no_match => reason(assessment)
     :little_weight => "{assessment.choice.curve.name} has little weight in the term"
     :also_matches(phrase) => "also matches {phrase.text}"
+    :overridden(curve) => "{curve.name} is set by hand but overridden"
   }
 }
 

@@ -65,6 +65,7 @@ expect "policies still overridden" "$(grep -c ',uniform,year-round,overrides' ou
 
 reviewed --csv review
 expect "policies still for review" "$(grep -c 'no phrase matched' out)" 15000
+expect "curves that were overridden" "$(grep -c 'boat is set by hand but overridden' out)" 15000
 
 reviewed --csv totals
 expect "cents in the totals, with curves set by hand" "$(last_column_cents)" "$written_cents"

@@ -146,6 +146,33 @@ test "phrases that disagree get a policy listed, and leave its curve alone" with
   })
 }
 
+test "a word such as V8 doesn't start a sentence after an abbreviation" with scenarios {
+  rows = for_a_year([
+    "BOAT WITH 300 HP. V8 ENGINE, USED YEAR-ROUND",
+    "Boat with 300 hp. I/O engine, used year-round",
+    "SNOW PLOWING BY ACME INC. F150 TRUCKS, NOT SEASONAL",
+    "BOAT, ACME INC. D/B/A LAKE TOURS, YEAR-ROUND",
+    "BOAT OWNED BY ACME INC. U.S. WATERS, YEAR-ROUND",
+    "BOAT (1998?) V8, YEAR-ROUND",
+    "Boat owned by Acme Inc. A clerk works year-round",
+    "Boat with 300 hp. Office is open year-round",
+    "BOAT WITH A TRAILER. V8 TRUCK IS USED YEAR-ROUND",
+  ])
+  with_tool(() => {
+    expect table_for("policies", rows) == """
+      1,Misc,1000.00,uniform,year-round,overrides boat
+      2,Misc,1000.00,uniform,year-round,overrides boat
+      3,Misc,1000.00,uniform,not seasonal,overrides snow plowing
+      4,Misc,1000.00,uniform,year-round,overrides boat
+      5,Misc,1000.00,uniform,year-round,overrides boat
+      6,Misc,1000.00,uniform,year-round,overrides boat
+      7,Misc,1000.00,boat,boat,longest match
+      8,Misc,1000.00,boat,boat,longest match
+      9,Misc,1000.00,boat,boat,longest match
+      """
+  })
+}
+
 test "an override at the end of a long clause is reported" with scenarios {
   with_tool(() => {
     expect table_for("policies", for_a_year(["boat ".repeat(500) + "snow plowing, not seasonal"]))

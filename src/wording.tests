@@ -67,6 +67,20 @@ test "a capitalized word starts a sentence, after most abbreviations or a bracke
   expect clauses("Boat {end}Office is open").size == 2
 }
 
+// This tries each character of the European scripts and their punctuation as a word's second.
+test "a doubtful mark ends a sentence just before a capital and a lower-case letter or a space" {
+  mark = each("hp.", "INC.", "etc.)", "(1998?)", "(new!)")
+  first = each('V', 'É', 'v', '8')
+  for code in 0..0x2070 {
+    if 0x500 <= code < 0x2000 { continue }
+    second = Char.of(u32(code)) else panic("it's no surrogate")
+    is_space = second == '\t' or unicode.category(second) is :space_separator
+    starts_sentence = first is 'V' | 'É' and (unicode.is_lower(second) or is_space)
+    is_cut = clauses("Boat {mark} {first}{second}") == clauses("Boat {mark}; {first}{second}")
+    expect is_cut == starts_sentence
+  }
+}
+
 test "a sentence needn't start with a capital" {
   expect clauses("Boat. office; claims: no. office; may 3rd. office").size == 6
 }

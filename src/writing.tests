@@ -26,6 +26,7 @@ pub table Word | typed: Str            | plain: Str {
   feet         | "24.5ft."             | "24 5ft"
   company      | "Corp. truck"         | "corp truck"
   engine       | "150hp. motor"        | "150hp motor"
+  model        | "300 hp. V8"          | "300 hp v8"
   hours        | "9 a.m. (weekdays)"   | "9 a m ( weekdays )"
   number       | "No. 12"              | "no 12"
   mister       | "Mr. Smith"           | "mr smith"

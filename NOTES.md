@@ -27,7 +27,7 @@ None.
 - The uniform curve gives January, April, July and October 834 basis points, and the other months 833. So a premium of 1,200.00 earns 100.08 or 99.96 a month.
 - Plurals aren't guessed, so "boat" doesn't match "boats". List both.
 - A phrase doesn't match across punctuation, apart from a hyphen, an en dash (–) or a full stop that doesn't end a sentence. A long dash (—) parts words as a comma does.
-- `.`, `…`, `!` and `?` end a sentence, but never before a comma or a colon. `!)` and `?)` end one only before a capitalized word, which a word all in capitals isn't.
+- `.`, `…`, `!` and `?` end a sentence, but never before a comma or a colon. `!)` and `?)` end one only before a capitalized word. That's a capital with a lower-case letter or a space right after it, as in "Office" and "A clerk", but not "GM", "V8" or "O'Brien". A line break isn't a space there.
 - A full stop doesn't end a sentence if a letter or a digit comes right after it, in "No. 12", or after an abbreviation that leads into a name, such as St., Mr., ft. or e.g. After other abbreviations, such as Inc., hp. or etc., it ends one only before a capitalized word. Both lists are at the top of src/sentences.stet.
 - In a denial, as in a phrase, a hyphen, an en dash or a full stop that doesn't end a sentence counts as a space, and not as a symbol. So "leased or not - year-round" is denied, and "not part-time year-round" isn't.
 - A line break is any that Unicode has, including the vertical tab that word processors use. That holds in the guess at a stray quote too, where a tab or a no-break space counts as a space.

@@ -69,9 +69,11 @@ fn ends_sentence(chars: [Char], at: Int, rest: [Char]) -> Bool {
   is_capitalized(rest) or not other_abbreviations.any(short => ends_with_word(before, short))
 }
 
-// Text that's all in capitals doesn't show where its sentences begin.
+// "Office" and "A clerk" show that a sentence begins, and "OFFICE", "V8" and "I/O" don't.
 fn is_capitalized(text: [Char]) -> Bool {
-  text is [first, second, ..] and unicode.is_upper(first) and not unicode.is_upper(second)
+  [first, second, ..] = text else return false
+  unicode.is_upper(first)
+    and (unicode.is_lower(second) or (second.is_space() and not is_line_break(second)))
 }
 
 // `word` is in lower-case ASCII. It may follow a number, as in "24ft", but not as in "1st".

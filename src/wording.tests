@@ -76,7 +76,7 @@ test "a doubtful mark ends a sentence just before a capital and a lower-case let
     second = Char.of(u32(code)) else panic("it's no surrogate")
     is_space = second == '\t' or unicode.category(second) is :space_separator
     starts_sentence = first is 'V' | 'É' and (unicode.is_lower(second) or is_space)
-    is_cut = clauses("Boat {mark} {first}{second}") == clauses("Boat {mark}; {first}{second}")
+    is_cut = sentences.cuts("{mark} {first}{second}".char_list())[..mark.size].has(true)
     expect is_cut == starts_sentence
   }
 }

@@ -118,6 +118,18 @@ code=0
 close --changes slips.csv 2> err || code=$?
 expect "refunds that are too large" "$code $(cut -d: -f2,3 err)" "1  slips.csv: line 2"
 
+# Likewise if each of them is endorsed to a cent below zero.
+sed 's/cancellation,-1010.01/endorsement,-1010.01/' slips.csv > lowered.csv
+code=0
+close --changes lowered.csv 2> err || code=$?
+expect "endorsements below zero" "$code $(cut -d: -f2,3 err)" "1  lowered.csv: line 2"
+
+# Two stray quotes put nearly all the policies in one cell.
+sed -e '3s/,Class/,"Class/' -e '$s/$/"/' policies.csv > stray.csv
+code=0
+"$PROGRAM" --curves curves.csv --phrases phrases.csv stray.csv 2> err || code=$?
+expect "a stray quote" "$code $(cut -d: -f2,3 err) $(grep -c 'stray quote' err)" "1  stray.csv: line 3 1"
+
 # A report that couldn't be written mustn't look like a success.
 if [ -w /dev/full ]; then
   code=0

@@ -115,22 +115,30 @@ The policies table shows the premium net of endorsements and the refund. In the 
 NOTES.md has the finer rules.
 
 ## Its limits
+**Closed months can be restated.** Each run works every month out afresh. So a change that arrives late, a curve that you set by hand or a curve whose weights you edit alters months that you've already closed, and no later month's `written` or `earned` shows the difference. The only sign is an `opening` that differs from the last `closing`, so compare them at every close. For example, "Boat" for 1,000.00 from January closes June at 580.00. If a May cancellation first arrives in July, July opens at 0.00, and no close shows the refund.
+
 - Exclusions aren't understood. "No boat" gets the boat curve, and only "not" denies, so "Snow plowing, never year-round" is uniform. Neither is listed for review.
+- "Isn't" doesn't deny, and a quote stops a denial. So "Snow plowing isn't year-round" and `Snow plowing, not "year-round"` are uniform, and aren't listed.
+- Only the listed wordings negate. "Non-seasonal boat rental" and "Boat, not a seasonal risk" get the boat curve, and aren't listed, unless you add "non-seasonal" and "not a seasonal" to the phrase list as negating.
 - A denial reaches only two words. In "Snow plowing, not open all year round", "all year" is denied, but "year round" is three words from "not", so it overrides. The policy is uniform, and isn't listed.
 - A comma doesn't end a clause, and some full stops are guessed. "Main St. Office" is read as one clause, like "Lake St. Clair", and "J. Smith" as two, like "Coverage A. Office". A hyphen always counts as a space, so "first year - round trip" holds "year-round".
 - An override in one clause makes the whole policy uniform, so "Boat, year-round; snow plowing" is uniform, and isn't listed.
 - A stray quote is only guessed at, by a date between it and the next quote. Rows are still lost if no date there is a real one written like 2027-01-31, and the curves and phrases files aren't checked at all. The guess also refuses an honest cell of several lines that has "Surveyed, 2026-05-01, no faults". Put a word beside the date, as in "Surveyed on 2026-05-01, no faults".
 - A stray comma isn't noticed if it pushes text into an ignored column that has a name, and the row is no longer than the header. So `1,200.00` is still read as 1.00 if a column `note` takes the rest.
+- A file that's cut short is read as it is, if it's still valid CSV. So a last row that ends in `7`, where it had `78.00`, books 7.00.
+- A misspelled `curve` header, such as `curves`, is ignored like any other column, and so are the curves in it.
+- A long term isn't questioned, so 365 typed for `months` runs for 30 years.
 - The uniform curve is in whole basis points, so its months aren't exactly a twelfth each.
-- Part months aren't prorated. Each policy month earns in the calendar month in which it begins, so a year from 31 March earns from March to February.
+- Part months aren't prorated. Each policy month earns in the calendar month in which it begins, so a year from 31 March earns from March to February. A change dated in the last March is refused, though the policy is still in force.
 - `--as-of` doesn't cut off the other tables, which still include later policies and changes.
 - The reserve knows only the files that it's given, so give it every month's policies that are still running or that have a change. Two identical endorsements are both booked, and a typed refund isn't checked against what's unearned.
+- Only the sum of a premium and its endorsements is checked. So a policy can be below zero between two endorsements, and can end below zero if it's canceled with an empty refund, which reverses just what's unearned.
 - Giving `--changes` the same name twice is a wrong option, but names are compared exactly. So `may.csv` and `./may.csv`, or a copy, count as two files, and their endorsements are booked twice.
 - A start in an early year, such as 0027, is accepted. So is any name for a line: "Marine" and "marine" are totaled apart, and one called "All lines" looks like the grand total.
 
 ## What's proved, and what's only tested
 The proofs hold for every run that doesn't crash. They begin with what was read and end with the figures, so these jobs are **only tested**:
-- **Reading** the options and the files, and naming their mistakes. That includes taking in every policies file and every row, looking up a curve's name, and putting each date in the right month.
+- **Reading** the options and the files, and naming their mistakes, such as stray quotes and text under an unnamed column. That includes taking in every policies file and every row, looking up a curve's name, and putting each date in the right month.
 - **Finding phrases** in a description: where each lies, how long it is and whether it's denied.
 - **Printing:** which tables appear, every cell that isn't named below, and writing them as text or CSV. That includes all the amounts and reasons.
 
@@ -171,6 +179,6 @@ The report:
 - Every line has a reserve, whose four figures are the sums of its own policies', and it earns what the totals say. Opening plus written less earned is closing, and closing is zero once all the line's policies have ended. The same holds for all lines together.
 - Nothing is printed until the whole report is made, and a run that makes one exits with 0 only if it printed it all.
 
-How it's tested: beside the examples, a slow model checks every cell of every table, on generated curves, phrase lists and policies whose descriptions have capitals, hyphens, denials, abbreviations and line breaks. Some have curves set by hand. They come in two files, with endorsements and cancellations shuffled and split among up to five files. Other generated tests check that splitting changes alters neither the report nor the row that a mistake names, that setting one policy's curve leaves the others' rows alone, and that every file on a command line is used or the run stops. A script runs the built program on 90,000 policies, 225,000 changes in up to 500 files, and 10,000 phrases.
+How it's tested: beside the examples, a slow model checks every cell of every table, on generated curves, phrase lists and policies whose descriptions have capitals, hyphens, denials, abbreviations and line breaks. Some have curves set by hand. They come in two files, with endorsements and cancellations shuffled and split among up to five files. Other generated tests check that two stray quotes in one column never lose a row, that no text under an unnamed column is dropped once a named one has come, that splitting changes alters neither the report nor the row that a mistake names, that setting one policy's curve leaves the others' rows alone, and that every file on a command line is used or the run stops. A script runs the built program on 90,000 policies, 225,000 changes in up to 500 files, and 10,000 phrases.
 
 Checked at run time: no sum overflows, and each change is in one of its policy's months. Premiums and changes that would break either are refused as they're read.

@@ -1,4 +1,4 @@
-import ./samples
+import ./test_helpers/samples
 
 fn assessed(start: Str, months: Int, description: Str) -> Assessment {
   samples.assessed("P-1,Liability,{start},{months},90,{description}")[0]

@@ -1,7 +1,7 @@
 // These tests set policies' curves by hand, with the real main on a simulated machine.
 import server/scenarios { CommandResult, run_command, write_file }
 import ./main
-import ./samples
+import ./test_helpers/samples
 
 fn with_tool(scene: fn()) {
   scenarios.run(

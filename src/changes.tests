@@ -1,4 +1,4 @@
-import ./samples
+import ./test_helpers/samples
 import ./sheet { Mistake }
 
 // Reads rows of a changes file, for a policy A that runs from March to August and a B like it.

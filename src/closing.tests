@@ -1,8 +1,8 @@
 // These tests close a month with the real main, on a simulated machine.
 import server/scenarios { CommandResult, run_command, write_file }
 import ./main
-import ./samples
-import ./splitting
+import ./test_helpers/samples
+import ./test_helpers/splitting
 
 const jan_rows = """
   M1,Marine,2027-01-15,12,1000.00,Fishing boat

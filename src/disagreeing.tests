@@ -1,4 +1,4 @@
-import ./samples
+import ./test_helpers/samples
 
 // Returns the phrase that disagrees with a curve, given the example's phrases and those in `rows`.
 fn against(curve: Str, description: Str, rows: Str = "") -> Text {

@@ -1,6 +1,6 @@
 // These tests run the real main on a simulated machine.
 import server/scenarios { CommandResult, run_command, start_command, write_file }
-import ./samples
+import ./test_helpers/samples
 
 const example_report: Str = embed "../examples/report.txt"
 const lists = "--curves curves.csv --phrases phrases.csv"

@@ -4,9 +4,9 @@ import csv
 import random
 import server/scenarios { run_command }
 import ./main
-import ./samples
-import ./splitting
-import ./writing { Description }
+import ./test_helpers/samples
+import ./test_helpers/splitting
+import ./test_helpers/descriptions { Description }
 
 type Line = auto | marine
 type Year = Int where 2026 <= it <= 2029
@@ -105,7 +105,7 @@ fn Lists.own_curve(self, policy: Written) -> Text? {
 fn denies(words: [Str]) -> Bool {
   for word in reverse words.last_items(2) {
     if word == "not" { return true }
-    if writing.symbols.has(word) { return false }
+    if descriptions.symbols.has(word) { return false }
   }
 
   false

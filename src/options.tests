@@ -2,7 +2,7 @@
 import random
 import server/scenarios { CommandResult, run_command, write_file }
 import ./main
-import ./samples
+import ./test_helpers/samples
 
 // A policies file has no option.
 table Role | option: Str | first: Str      | second: Str     | may_repeat: Bool = false {

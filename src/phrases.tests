@@ -1,4 +1,4 @@
-import ./samples
+import ./test_helpers/samples
 import ./sheet { Mistake }
 
 fn found_in(description: Str) -> Text {

@@ -1,4 +1,4 @@
-import ./samples
+import ./test_helpers/samples
 import ./sheet { BadFile, File, Mistake }
 
 const header = "policy,line,start,months,premium,description\n"

@@ -1,4 +1,4 @@
-import ./samples
+import ./test_helpers/samples
 
 fn shown(movement: Movement) -> Text {
   "{movement.opening} {movement.written} {movement.earned} {movement.closing}"

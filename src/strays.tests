@@ -4,7 +4,7 @@ import server/scenarios { CommandResult, run_command, write_file }
 import ./changes
 import ./main
 import ./policies
-import ./samples
+import ./test_helpers/samples
 import ./sheet
 
 // Runs a test's commands on a machine that has the example lists and one policy.

@@ -1,4 +1,4 @@
-import ./samples
+import ./test_helpers/samples
 
 fn shown(calendar: Calendar, year: time.Year) -> Text {
   calendar.years[year].map(amount => amount.text().without_trailing_zeros()).join(" ")

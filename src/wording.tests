@@ -1,4 +1,4 @@
-import ./writing { Description }
+import ./test_helpers/descriptions { Description }
 
 test "case, spaces and hyphens make no difference" {
   text =

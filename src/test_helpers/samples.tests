@@ -1,15 +1,15 @@
 // The example files, for the tests of other modules.
-import ./assessing
-import ./changes
-import ./curves
-import ./phrases
-import ./policies
-import ./sheet
+import ../assessing
+import ../changes
+import ../curves
+import ../phrases
+import ../policies
+import ../sheet
 
-pub const curves_csv: Str = embed "../examples/curves.csv"
-pub const phrases_csv: Str = embed "../examples/phrases.csv"
-pub const policies_csv: Str = embed "../examples/policies.csv"
-pub const changes_csv: Str = embed "../examples/changes.csv"
+pub const curves_csv: Str = embed "../../examples/curves.csv"
+pub const phrases_csv: Str = embed "../../examples/phrases.csv"
+pub const policies_csv: Str = embed "../../examples/policies.csv"
+pub const changes_csv: Str = embed "../../examples/changes.csv"
 
 pub fn curves_by_name() -> Map<Text, curves.Curve> {
   curves.read(curves_csv) catch _ { panic("the example has no mistake") }

@@ -1,36 +1,19 @@
 // These tests set policies' curves by hand, with the real main on a simulated machine.
-import server/scenarios { CommandResult, run_command, write_file }
-import ./main
+import server/scenarios { write_file }
+import ./test_helpers/running { prints, refuses, run, with_tool, write_changes, write_policies }
 import ./test_helpers/samples
 
-fn with_tool(scene: fn()) {
-  scenarios.run(
-    main.main,
-    autostart: false,
-    files: [("curves.csv", samples.curves_csv), ("phrases.csv", samples.phrases_csv)],
-    scene,
-  )
-}
-
-fn write_policies(rows: Str) { write_file("p.csv", samples.header_with_curve + rows) }
-
-fn write_changes(rows: Str) { write_file("c.csv", samples.changes_header + rows) }
-
-fn run(arguments: Str) -> CommandResult {
-  run_command("--curves curves.csv --phrases phrases.csv {arguments}")
-}
-
-fn prints(lines: Str) -> CommandResult { CommandResult { stdout: "{lines}\n" } }
+fn write_with_curves(rows: Str) { write_file("policies.csv", samples.header_with_curve + rows) }
 
 test "a curve can be set where no phrase matched" with scenarios {
   with_tool(() => {
-    write_policies("""
+    write_with_curves("""
       M1,Marine,2027-01-15,12,1000.00,Pontoon on Lake Erie,boat
       M2,Marine,2027-01-20,12,2000.00,Jet ski,
       L1,Liability,2027-01-01,12,600.00,Corner bakery,uniform
       L2,Liability,2027-01-01,12,300.00,Hardware store,
       """)
-    expect run("p.csv") == prints("""
+    expect run("policies.csv") == prints("""
       Policies
       policy  line       premium  curve    phrase   reason
       M1      Marine     1000.00  boat              set by hand
@@ -53,10 +36,7 @@ test "a curve can be set where no phrase matched" with scenarios {
 
 test "only some files may have the column" with scenarios {
   with_tool(() => {
-    write_file(
-      "jan.csv",
-      samples.policies_header + "A1,Marine,2027-01-05,12,500.00,Pontoon on Lake Erie",
-    )
+    write_policies("A1,Marine,2027-01-05,12,500.00,Pontoon on Lake Erie", "jan.csv")
     write_file(
       "feb.csv",
       """
@@ -80,7 +60,7 @@ test "only some files may have the column" with scenarios {
 
 test "a policy that's set by hand isn't listed for review" with scenarios {
   with_tool(() => {
-    write_policies("""
+    write_with_curves("""
       R1,Property,2027-01-01,12,900.00,Homeowners with a boat,boat
       R2,Property,2027-01-01,12,900.00,Homeowners with a boat,
       R3,Marine,2027-11-01,5,100.00,Fishing boat,boat
@@ -88,7 +68,7 @@ test "a policy that's set by hand isn't listed for review" with scenarios {
       R5,Farm,2027-01-01,12,250.00,Pumpkin patch,harvest
       R6,Farm,2027-01-01,12,250.00,Pumpkin patch,
       """)
-    expect run("--csv review p.csv") == prints("""
+    expect run("--csv review policies.csv") == prints("""
       policy,reason,description
       R2,also matches boat,Homeowners with a boat
       R4,boat has little weight in the term,Fishing boat
@@ -99,8 +79,8 @@ test "a policy that's set by hand isn't listed for review" with scenarios {
 
 test "a policy earns by its own curve, and not by the longest match's" with scenarios {
   with_tool(() => {
-    write_policies("S1,Liability,2027-11-01,6,100.01,Plowing the lot of a boat club,snow")
-    expect run("--csv schedule p.csv") == prints("""
+    write_with_curves("S1,Liability,2027-11-01,6,100.01,Plowing the lot of a boat club,snow")
+    expect run("--csv schedule policies.csv") == prints("""
       policy,line,month,earned
       S1,Liability,2027-11,10.00
       S1,Liability,2027-12,25.00
@@ -114,12 +94,12 @@ test "a policy earns by its own curve, and not by the longest match's" with scen
 
 test "changes follow a curve that's set by hand" with scenarios {
   with_tool(() => {
-    write_policies("""
+    write_with_curves("""
       M1,Marine,2027-01-15,12,1000.00,Pontoon on Lake Erie,boat
       F1,Farm,2027-01-01,12,2000.00,Pumpkin patch,harvest
       """)
     write_changes("M1,2027-06-10,endorsement,78.00\nF1,2027-06-01,cancellation,-1500.00")
-    expect run("--changes c.csv --as-of 2027-06 --csv reserve p.csv") == prints("""
+    expect run("--changes changes.csv --as-of 2027-06 --csv reserve policies.csv") == prints("""
       line,opening,written,earned,closing
       "Farm","1620.00","-1500.00","120.00","0.00"
       Marine,780.00,78.00,220.00,638.00
@@ -140,26 +120,25 @@ test "a curve that can't be used is named, with the policy's line" with scenario
     ),
   )
   with_tool(() => {
-    write_policies("M1,Marine,2027-01-15,12,1000.00,Pontoon on Lake Erie,boat\n{row}")
-    expect run("p.csv")
-      == CommandResult { exit_code: 1, stderr: "seasonal: p.csv: line 3: {message}\n" }
+    write_with_curves("M1,Marine,2027-01-15,12,1000.00,Pontoon on Lake Erie,boat\n{row}")
+    expect run("policies.csv") == refuses("policies.csv: line 3: {message}")
   })
 }
 
 test "an override keeps a policy uniform, whatever is set by hand" with scenarios {
   with_tool(() => {
-    write_policies("""
+    write_with_curves("""
       1,Misc,2027-01-01,12,100.00,"Boat, year-round",boat
       2,Misc,2027-01-01,12,100.00,"Boat, not seasonal",snow
       3,Misc,2027-01-01,12,100.00,"Boat, year-round",uniform
       """)
-    expect run("--csv policies p.csv") == prints("""
+    expect run("--csv policies policies.csv") == prints("""
       policy,line,premium,curve,phrase,reason
       1,Misc,100.00,uniform,year-round,overrides boat
       2,Misc,100.00,uniform,not seasonal,overrides boat
       3,Misc,100.00,uniform,,set by hand
       """)
-    expect run("--csv review p.csv") == prints("""
+    expect run("--csv review policies.csv") == prints("""
       policy,reason,description
       1,boat is set by hand but overridden,"Boat, year-round"
       2,snow is set by hand but overridden,"Boat, not seasonal"
@@ -169,14 +148,14 @@ test "an override keeps a policy uniform, whatever is set by hand" with scenario
 
 test "a policy is listed for review if its own curve is overridden" with scenarios {
   with_tool(() => {
-    write_policies("""
+    write_with_curves("""
       L1,Misc,2027-01-15,12,1000.00,"Snow plowing, never year-round",snow
       L2,Misc,2027-01-15,12,1000.00,"Boat, year-round; snow plowing",snow
       L3,Misc,2027-01-15,12,1000.00,"Boat, year-round",uniform
       L4,Misc,2027-01-15,12,1000.00,"Boat, year-round",
       L5,Misc,2027-01-15,12,1000.00,"Plowing, year-round contract",snow
       """)
-    expect run("p.csv") == prints("""
+    expect run("policies.csv") == prints("""
       Policies
       policy  line  premium  curve    phrase      reason
       L1      Misc  1000.00  uniform  year-round  overrides snow plowing
@@ -203,8 +182,9 @@ test "a negating phrase that overrides nothing yields to a curve that's set by h
   description =
     each("Pontoon year-round", "Boat. Not seasonal.", "Boat not year-round", "Homeowners all year")
   with_tool(() => {
-    write_policies("1,Misc,2027-01-01,12,100.00,{description},snow")
-    expect run("--csv policies p.csv").stdout.ends_with("\n1,Misc,100.00,snow,,set by hand\n")
-    expect run("--csv review p.csv") == prints("policy,reason,description")
+    write_with_curves("1,Misc,2027-01-01,12,100.00,{description},snow")
+    expect run("--csv policies policies.csv").stdout
+      .ends_with("\n1,Misc,100.00,snow,,set by hand\n")
+    expect run("--csv review policies.csv") == prints("policy,reason,description")
   })
 }

@@ -1,5 +1,5 @@
-import ./test_helpers/samples
 import ./sheet { Mistake }
+import ./test_helpers/samples
 
 // Reads rows of a changes file, for a policy A that runs from March to August and a B like it.
 fn read_rows(rows: Str) -> Map<Text, Changes> {

@@ -1,5 +1,5 @@
-import ./test_helpers/samples
 import ./test_helpers/descriptions { End, Gap }
+import ./test_helpers/samples
 
 fn choice_for(description: Str) -> Choice {
   choose(samples.phrase_list().find_by_clause(description))

@@ -1,51 +1,29 @@
 // These tests close a month with the real main, on a simulated machine.
-import server/scenarios { CommandResult, run_command, write_file }
-import ./main
+import server/scenarios { CommandResult, write_file }
+import ./test_helpers/running { prints, refuses, run, with_tool, write_changes, write_policies }
 import ./test_helpers/samples
 import ./test_helpers/splitting
 
-const jan_rows = """
-  M1,Marine,2027-01-15,12,1000.00,Fishing boat
-  L1,Liability,2027-01-20,12,1200.00,Corner bakery
-  """
-
-const jun_csv =
-  "description,policy,line,premium,start,months\nJet ski,M2,Marine,620.00,2027-06-30,3"
-
-// Runs a test's commands on a machine that has three months' policies.
-fn with_tool(scene: fn()) {
-  scenarios.run(
-    main.main,
-    autostart: false,
-    files: [("curves.csv", samples.curves_csv), ("phrases.csv", samples.phrases_csv)],
-    () => {
-      write_policies("jan.csv", jan_rows)
-      write_file("jun.csv", jun_csv)
-      write_policies("aug.csv", "F1,Farm,2027-08-01,12,500.00,Orchard")
-      scene()
-    },
+// Writes jan.csv, jun.csv and aug.csv. June's columns are in another order.
+fn write_three_months() {
+  write_policies(
+    """
+      M1,Marine,2027-01-15,12,1000.00,Fishing boat
+      L1,Liability,2027-01-20,12,1200.00,Corner bakery
+      """,
+    "jan.csv",
   )
-}
-
-fn write_policies(name: Str, rows: Str) { write_file(name, samples.policies_header + rows) }
-
-fn write_changes(rows: Str, name: Str = "changes.csv") {
-  write_file(name, samples.changes_header + rows)
-}
-
-fn run(arguments: Str) -> CommandResult {
-  run_command("--curves curves.csv --phrases phrases.csv {arguments}")
-}
-
-fn prints(lines: Str) -> CommandResult { CommandResult { stdout: "{lines}\n" } }
-
-fn refuses(message: Str) -> CommandResult {
-  CommandResult { exit_code: 1, stderr: "seasonal: {message}\n" }
+  write_file(
+    "jun.csv",
+    "description,policy,line,premium,start,months\nJet ski,M2,Marine,620.00,2027-06-30,3",
+  )
+  write_policies("F1,Farm,2027-08-01,12,500.00,Orchard", "aug.csv")
 }
 
 test "several files are reported as one, in the order given" with scenarios {
   with_tool(() => {
-    write_policies("empty.csv", "")
+    write_three_months()
+    write_policies("", "empty.csv")
     expect run("--csv policies jun.csv empty.csv aug.csv jan.csv") == prints("""
       policy,line,premium,curve,phrase,reason
       M2,Marine,620.00,boat,jet ski,longest match
@@ -58,9 +36,10 @@ test "several files are reported as one, in the order given" with scenarios {
 
 test "an id that's in two files is a mistake in the later one" with scenarios {
   with_tool(() => {
+    write_three_months()
     write_policies(
-      "feb.csv",
       "M3,Marine,2027-02-01,12,300.00,Boat\nM1,Marine,2027-02-01,12,300.00,Boat",
+      "feb.csv",
     )
     expect run("--csv policies jan.csv feb.csv")
       == refuses("feb.csv: line 3: the policy \"M1\" is also on line 2 of jan.csv")
@@ -73,6 +52,7 @@ test "an id that's in two files is a mistake in the later one" with scenarios {
 
 test "there has to be a policies file, and each has to be readable" with scenarios {
   with_tool(() => {
+    write_three_months()
     expect run("--csv policies").exit_code == 2
     expect run("jan.csv may.csv")
       == CommandResult { exit_code: 2, stderr: "seasonal: may.csv: no such file or folder\n" }
@@ -81,14 +61,11 @@ test "there has to be a policies file, and each has to be readable" with scenari
 
 test "endorsements are in the schedule, with one row for each month" with scenarios {
   with_tool(() => {
-    write_policies(
-      "p.csv",
-      """
-        E1,Marine,2027-07-15,6,580.00,Boat
-        E2,Marine,2027-09-01,5,160.00,Boat
-        E3,Marine,2027-12-01,3,100.00,Boat
-        """,
-    )
+    write_policies("""
+      E1,Marine,2027-07-15,6,580.00,Boat
+      E2,Marine,2027-09-01,5,160.00,Boat
+      E3,Marine,2027-12-01,3,100.00,Boat
+      """)
     write_changes("""
       E2,2027-12-31,endorsement,10.00
       E1,2027-10-05,endorsement,-25.00
@@ -96,7 +73,7 @@ test "endorsements are in the schedule, with one row for each month" with scenar
       E1,2027-09-01,endorsement,0.05
       E3,2028-02-29,endorsement,7.00
       """)
-    expect run("--changes changes.csv --csv schedule p.csv") == prints("""
+    expect run("--changes changes.csv --csv schedule policies.csv") == prints("""
       policy,line,month,earned
       E1,Marine,2027-07,220.00
       E1,Marine,2027-08,200.00
@@ -118,6 +95,7 @@ test "endorsements are in the schedule, with one row for each month" with scenar
 
 test "a changes file may have no rows, but has to be there" with scenarios {
   with_tool(() => {
+    write_three_months()
     expect run("--changes changes.csv jan.csv")
       == CommandResult { exit_code: 2, stderr: "seasonal: changes.csv: no such file or folder\n" }
     write_changes("")
@@ -127,16 +105,13 @@ test "a changes file may have no rows, but has to be there" with scenarios {
 
 test "a cancellation's month is the policy's last in the schedule" with scenarios {
   with_tool(() => {
-    write_policies(
-      "p.csv",
-      """
-        C1,Marine,2027-05-10,12,1000.00,Boat
-        C2,Marine,2027-10-01,12,1000.00,Boat
-        C3,Liability,2027-11-01,5,1000.00,Snow plowing
-        C4,Marine,2027-06-01,3,620.00,Boat
-        C5,Marine,2027-06-01,3,620.00,Boat
-        """,
-    )
+    write_policies("""
+      C1,Marine,2027-05-10,12,1000.00,Boat
+      C2,Marine,2027-10-01,12,1000.00,Boat
+      C3,Liability,2027-11-01,5,1000.00,Snow plowing
+      C4,Marine,2027-06-01,3,620.00,Boat
+      C5,Marine,2027-06-01,3,620.00,Boat
+      """)
     write_changes("""
       C1,2027-08-10,cancellation,
       C2,2027-12-01,cancellation,-900.00
@@ -145,7 +120,7 @@ test "a cancellation's month is the policy's last in the schedule" with scenario
       C4,2027-07-25,endorsement,42.00
       C5,2027-07-01,cancellation,0
       """)
-    expect run("--changes changes.csv --csv schedule p.csv") == prints("""
+    expect run("--changes changes.csv --csv schedule policies.csv") == prints("""
       policy,line,month,earned
       C1,Marine,2027-05,140.00
       C1,Marine,2027-06,200.00
@@ -175,6 +150,7 @@ test "a mistake in the changes is named, and nothing is reported" with scenarios
     ),
   )
   with_tool(() => {
+    write_three_months()
     write_changes(rows)
     expect run("--changes changes.csv --csv schedule jan.csv") == refuses("changes.csv: {message}")
   })
@@ -188,6 +164,7 @@ const the_changes = """
 
 test "--as-of adds the reserve to the report, and alters no other table" with scenarios {
   with_tool(() => {
+    write_three_months()
     write_changes(the_changes)
     closed = run("--changes changes.csv --as-of 2027-06 jan.csv jun.csv aug.csv")
     expect closed == prints("""
@@ -229,6 +206,7 @@ test "--as-of adds the reserve to the report, and alters no other table" with sc
 
 test "the reserve can be printed as CSV" with scenarios {
   with_tool(() => {
+    write_three_months()
     write_changes(the_changes)
     expect run("--changes changes.csv --as-of 2027-09 --csv reserve jan.csv jun.csv aug.csv")
       == prints("""
@@ -247,7 +225,6 @@ test "damaged changes get a report or a named mistake" (position: u8, new_byte: 
   at = Int(position) % contents.size
   if new_byte is some(byte) { contents[at] = byte } else { contents.truncate(at) }
   with_tool(() => {
-    write_file("policies.csv", samples.policies_csv)
     write_file("changes.csv", contents)
     result = run("--changes changes.csv --as-of 2027-06 policies.csv")
     if result.exit_code == 0 {
@@ -262,7 +239,6 @@ test "damaged changes get a report or a named mistake" (position: u8, new_byte: 
 
 test "the example's reserve" with scenarios {
   with_tool(() => {
-    write_file("policies.csv", samples.policies_csv)
     write_file("changes.csv", samples.changes_csv)
     expect run("--changes changes.csv --as-of 2027-06 policies.csv").stdout.ends_with("""
       Reserve at 2027-06
@@ -277,7 +253,7 @@ test "the example's reserve" with scenarios {
 
 test "with no policies, the reserve is zero" with scenarios {
   with_tool(() => {
-    write_policies("empty.csv", "")
+    write_policies("", "empty.csv")
     expect run("--as-of 2027-06 empty.csv").stdout.ends_with("""
       Reserve at 2027-06
       line       opening  written  earned  closing
@@ -300,6 +276,7 @@ test "the reserve needs a month like 2027-06" with scenarios {
     "--as-of June --csv totals",
   )
   with_tool(() => {
+    write_three_months()
     result = run("{options} jan.csv")
     expect result.exit_code == 2 and result.stdout == "" and result.stderr.contains("--as-of")
   })
@@ -312,10 +289,10 @@ const boat_rows = """
 
 test "every month's changes file is booked" with scenarios {
   with_tool(() => {
-    write_policies("p.csv", boat_rows)
+    write_policies(boat_rows)
     write_changes("M1,2027-05-01,cancellation,", "may.csv")
     write_changes("M2,2027-06-10,endorsement,78.00", "jun.csv")
-    expect run("--changes may.csv --changes jun.csv --as-of 2027-06 --csv reserve p.csv")
+    expect run("--changes may.csv --changes jun.csv --as-of 2027-06 --csv reserve policies.csv")
       == prints("line,opening,written,earned,closing\nMarine,1560.00,78.00,420.00,1218.00")
   })
 }
@@ -340,8 +317,8 @@ test "changes give the same report or the same mistake, however they're split am
   rows = changes.map(((id, month, action)) => "M{id},2027-0{month}-01,{action.cells}")
   parts = splitting.split(rows, cuts)
   with_tool(() => {
-    write_policies("p.csv", boat_rows)
-    whole = run("{splitting.write_changes([rows])} --as-of 2027-06 p.csv")
+    write_policies(boat_rows)
+    whole = run("{splitting.write_parts([rows])} --as-of 2027-06 policies.csv")
 
     // A mistake moves with its row.
     var stderr = copy whole.stderr, line = 2
@@ -355,23 +332,24 @@ test "changes give the same report or the same mistake, however they're split am
       }
     }
 
-    expect run("{splitting.write_changes(parts)} --as-of 2027-06 p.csv")
+    expect run("{splitting.write_parts(parts)} --as-of 2027-06 policies.csv")
       == CommandResult { ..whole, stderr }
   })
 }
 
 test "changes files are booked as one, each with its own header" with scenarios {
   with_tool(() => {
-    write_policies("p.csv", "M3,Marine,2027-06-01,3,620.00,Boat")
+    write_policies("M3,Marine,2027-06-01,3,620.00,Boat")
     write_changes("M3,2027-08-05,cancellation,-150.00", "a.csv")
     write_changes("", "b.csv")
     write_file("c.csv", "kind,premium,note,date,policy\nendorsement,42.00,new motor,2027-07-09,M3")
-    expect run("--changes a.csv --changes b.csv --changes c.csv --csv schedule p.csv") == prints("""
-      policy,line,month,earned
-      M3,Marine,2027-06,200.00
-      M3,Marine,2027-07,242.00
-      M3,Marine,2027-08,70.00
-      """)
+    expect run("--changes a.csv --changes b.csv --changes c.csv --csv schedule policies.csv")
+      == prints("""
+        policy,line,month,earned
+        M3,Marine,2027-06,200.00
+        M3,Marine,2027-07,242.00
+        M3,Marine,2027-08,70.00
+        """)
   })
 }
 
@@ -384,37 +362,37 @@ test "a change that clashes with another file's is named with its own file and l
     ("jun", "may", "M1,2027-06-01,endorsement,5.00", late),
   )
   with_tool(() => {
-    write_policies("p.csv", boat_rows)
+    write_policies(boat_rows)
     write_changes("M1,2027-05-01,cancellation,", "may.csv")
     write_changes("M2,2027-06-10,endorsement,78.00\n{row}", "jun.csv")
-    expect run("--changes {first}.csv --changes {second}.csv --csv schedule p.csv")
+    expect run("--changes {first}.csv --changes {second}.csv --csv schedule policies.csv")
       == refuses("jun.csv: line 3: {message}")
   })
 }
 
 test "a changes file can't be given twice by the same name" with scenarios {
   with_tool(() => {
-    write_policies("p.csv", boat_rows)
+    write_policies(boat_rows)
     write_changes("M1,2027-05-01,cancellation,", "may.csv")
     write_changes("M2,2027-06-10,endorsement,78.00", "jun.csv")
-    expect run("--changes jun.csv --changes may.csv --changes jun.csv --csv schedule p.csv")
+    expect run("--changes jun.csv --changes may.csv --changes jun.csv --csv schedule policies.csv")
       == CommandResult {
         exit_code: 2,
         stderr: "seasonal: --changes: names the same file twice (see --help)\n",
       }
 
     // Names are compared exactly, so this books the endorsement twice.
-    expect run("--changes jun.csv --changes ./jun.csv --csv policies p.csv").stdout
+    expect run("--changes jun.csv --changes ./jun.csv --csv policies policies.csv").stdout
       .contains("M2,Marine,2156.00")
   })
 }
 
 test "a refund's limit counts the endorsements in other files" with scenarios {
   with_tool(() => {
-    write_policies("p.csv", boat_rows)
+    write_policies(boat_rows)
     write_changes("M1,2027-07-01,cancellation,-950.01", "a.csv")
     write_changes("M1,2027-06-01,endorsement,-50.00", "b.csv")
-    expect run("--changes a.csv --changes b.csv --csv schedule p.csv") == refuses(
+    expect run("--changes a.csv --changes b.csv --csv schedule policies.csv") == refuses(
       "a.csv: line 2: the refund is more than the policy's premium and endorsements, which come to 950.00"
     )
   })
@@ -423,14 +401,11 @@ test "a refund's limit counts the endorsements in other files" with scenarios {
 test "a full refund is accepted, and so is an empty or a zero one on a return premium"
     with scenarios {
   with_tool(() => {
-    write_policies(
-      "p.csv",
-      """
-        R1,Marine,2027-06-01,3,620.00,Boat
-        R2,Marine,2027-06-01,3,-620.00,Boat
-        R3,Marine,2027-06-01,3,-620.00,Boat
-        """,
-    )
+    write_policies("""
+      R1,Marine,2027-06-01,3,620.00,Boat
+      R2,Marine,2027-06-01,3,-620.00,Boat
+      R3,Marine,2027-06-01,3,-620.00,Boat
+      """)
     write_changes(
       """
         R1,2027-07-20,cancellation,-662.00
@@ -440,7 +415,7 @@ test "a full refund is accepted, and so is an empty or a zero one on a return pr
       "a.csv",
     )
     write_changes("R1,2027-07-01,endorsement,42.00", "b.csv")
-    expect run("--changes a.csv --changes b.csv --csv schedule p.csv") == prints("""
+    expect run("--changes a.csv --changes b.csv --csv schedule policies.csv") == prints("""
       policy,line,month,earned
       R1,Marine,2027-06,200.00
       "R1","Marine","2027-07","-200.00"
@@ -454,7 +429,7 @@ test "a full refund is accepted, and so is an empty or a zero one on a return pr
 
 test "endorsements can't take a policy below zero, and the most negative is named" with scenarios {
   with_tool(() => {
-    write_policies("p.csv", boat_rows)
+    write_policies(boat_rows)
     write_changes("M1,2027-09-01,cancellation,-10.00\nM1,2027-05-10,endorsement,-25.00", "may.csv")
     write_changes(
       """
@@ -464,7 +439,7 @@ test "endorsements can't take a policy below zero, and the most negative is name
         """,
       "jun.csv",
     )
-    expect run("--changes may.csv --changes jun.csv --csv policies p.csv") == refuses(
+    expect run("--changes may.csv --changes jun.csv --csv policies policies.csv") == refuses(
       "jun.csv: line 3: the policy's premium and endorsements come to -7952.00, which is below zero"
     )
   })
@@ -472,23 +447,20 @@ test "endorsements can't take a policy below zero, and the most negative is name
 
 test "a mistyped endorsement is refused, as the same slip in a refund is" with scenarios {
   with_tool(() => {
-    write_policies("p.csv", boat_rows)
+    write_policies(boat_rows)
     write_changes("M1,2027-06-20,{each("endorsement", "cancellation")},-9000.00")
-    result = run("--changes changes.csv p.csv")
+    result = run("--changes changes.csv policies.csv")
     expect result.exit_code == 1 and result.stderr.starts_with("seasonal: changes.csv: line 2: ")
   })
 }
 
 test "only the sum of the endorsements counts, and a return premium isn't checked" with scenarios {
   with_tool(() => {
-    write_policies(
-      "p.csv",
-      """
-        E1,Marine,2027-06-01,3,620.00,Boat
-        E2,Marine,2027-06-01,3,620.00,Boat
-        E3,Marine,2027-06-01,3,-620.00,Boat
-        """,
-    )
+    write_policies("""
+      E1,Marine,2027-06-01,3,620.00,Boat
+      E2,Marine,2027-06-01,3,620.00,Boat
+      E3,Marine,2027-06-01,3,-620.00,Boat
+      """)
     write_changes(
       """
         E1,2027-06-10,endorsement,-620.00
@@ -498,7 +470,7 @@ test "only the sum of the endorsements counts, and a return premium isn't checke
       "a.csv",
     )
     write_changes("E2,2027-08-01,endorsement,100.00", "b.csv")
-    expect run("--changes a.csv --changes b.csv --csv policies p.csv") == prints("""
+    expect run("--changes a.csv --changes b.csv --csv policies policies.csv") == prints("""
       policy,line,premium,curve,phrase,reason
       E1,Marine,0.00,boat,boat,longest match
       E2,Marine,20.00,boat,boat,longest match

@@ -1,60 +1,35 @@
 // These tests run the real main on a simulated machine.
 import server/scenarios { CommandResult, run_command, start_command, write_file }
-import ./test_helpers/samples
+import ./test_helpers/running {
+  list_options, prints, refuses, run, table_for, with_tool, write_policies,
+}
 
 const example_report: Str = embed "../examples/report.txt"
-const lists = "--curves curves.csv --phrases phrases.csv"
-
-// Runs a test's commands on a machine that has the example files.
-fn with_tool(scene: fn()) {
-  scenarios.run(
-    main,
-    autostart: false,
-    files: [
-      ("curves.csv", samples.curves_csv),
-      ("phrases.csv", samples.phrases_csv),
-      ("policies.csv", samples.policies_csv),
-    ],
-    scene,
-  )
-}
 
 test "the example's report" with scenarios {
   with_tool(() => {
-    expect run_command("{lists} policies.csv") == CommandResult { stdout: example_report }
+    expect run("policies.csv") == CommandResult { stdout: example_report }
   })
 }
 
 test "a month with no policies" with scenarios {
   with_tool(() => {
-    write_file("policies.csv", samples.policies_header)
-    expect run_command("{lists} policies.csv") == CommandResult {
-      stdout: "Policies: none\n\nEarned by line of business: none\n\nFor review: none\n",
-    }
+    write_policies("")
+    expect run("policies.csv")
+      == prints("Policies: none\n\nEarned by line of business: none\n\nFor review: none")
   })
 }
 
 test "a policy that's out of season says so, and its description stays on one line" with scenarios {
   with_tool(() => {
-    write_file(
-      "policies.csv",
-      samples.policies_header + "A,Auto,2027-06-01,3,9,\"Truck\nSnow removal\"",
-    )
-    expect run_command("{lists} policies.csv").stdout.ends_with("""
+    write_policies("A,Auto,2027-06-01,3,9,\"Truck\nSnow removal\"")
+    expect run("policies.csv").stdout.ends_with("""
       For review
       policy  reason                          description
       A       snow has no weight in the term  Truck Snow removal
 
       """)
   })
-}
-
-// Returns one table for these rows of a policies file, without its header.
-fn table_for(table: Str, rows: Str) -> Text {
-  write_file("policies.csv", samples.policies_header + rows)
-  result = run_command("{lists} --csv {table} policies.csv")
-  expect result.exit_code == 0
-  result.stdout.lines()[1..].join("\n")
 }
 
 // Returns a policy for each description, for all of 2027. Their ids count from 1.
@@ -215,55 +190,52 @@ test "a term that's nearly out of season is listed, and earns by its curve" with
 }
 
 // The CSV writer quotes every cell of a row that has a minus sign, to guard against formulas.
-fn quoted(row: Str) -> Text { "\"{row.replace(",", "\",\"")}\"\n" }
+fn all_in_quotes(row: Str) -> Text { "\"{row.replace(",", "\",\"")}\"\n" }
 
 test "each table can be printed as CSV" with scenarios {
   (table, expected) = each(
     (
       "policies",
       "policy,line,premium,curve,phrase,reason\nA,\"Auto, fleet\",55.00,snow,snow removal,longest match\n"
-        + quoted("B,Farm,-5.00,uniform,,no phrase matched"),
+        + all_in_quotes("B,Farm,-5.00,uniform,,no phrase matched"),
     ),
     (
       "schedule",
       "policy,line,month,earned\nA,\"Auto, fleet\",2027-12,25.00\nA,\"Auto, fleet\",2028-01,30.00\n"
-        + quoted("B,Farm,2027-02,-5.00"),
+        + all_in_quotes("B,Farm,2027-02,-5.00"),
     ),
     (
       "totals",
       "line,year,jan,feb,mar,apr,may,jun,jul,aug,sep,oct,nov,dec,total\n"
         + "\"Auto, fleet\",2027,{"0.00,".repeat(11)}25.00,25.00\n"
         + "\"Auto, fleet\",2028,30.00,{"0.00,".repeat(11)}30.00\n"
-        + quoted("Farm,2027,0.00,-5.00,{"0.00,".repeat(10)}-5.00"),
+        + all_in_quotes("Farm,2027,0.00,-5.00,{"0.00,".repeat(10)}-5.00"),
     ),
     ("review", "policy,reason,description\nB,no phrase matched,Barn\n"),
   )
   with_tool(() => {
-    write_file(
-      "policies.csv",
-      samples.policies_header + """
-        A,"Auto, fleet",2027-12-01,2,55,Snow removal
-        B,Farm,2027-02-01,1,-5,Barn
-        """,
-    )
-    expect run_command("{lists} --csv {table} policies.csv") == CommandResult { stdout: expected }
+    write_policies("""
+      A,"Auto, fleet",2027-12-01,2,55,Snow removal
+      B,Farm,2027-02-01,1,-5,Barn
+      """)
+    expect run("--csv {table} policies.csv") == CommandResult { stdout: expected }
   })
 }
 
 test "a description can't run as a formula, or control the terminal" with scenarios {
   with_tool(() => {
-    write_file("policies.csv", samples.policies_header + "A,Auto,2027-01-01,1,5,=1+1\u{1b}[2J")
-    expect run_command("{lists} --csv review policies.csv").stdout.contains("'=1+1")
-    expect run_command("{lists} policies.csv").stdout.ends_with("=1+1\u{fffd}[2J\n")
+    write_policies("A,Auto,2027-01-01,1,5,=1+1\u{1b}[2J")
+    expect run("--csv review policies.csv").stdout.contains("'=1+1")
+    expect run("policies.csv").stdout.ends_with("=1+1\u{fffd}[2J\n")
   })
 }
 
 test "a review row is put in quotes as any other table's is" with scenarios {
   with_tool(() => {
     expect table_for("review", "A-1,Auto,2027-01-01,1,5,Barn; drive-in shed.") + "\n"
-      == quoted("A-1,no phrase matched,Barn; drive-in shed.")
+      == all_in_quotes("A-1,no phrase matched,Barn; drive-in shed.")
     expect table_for("review", "A,Auto,2027-01-01,1,5,.5 acre") + "\n"
-      == quoted("A,no phrase matched,.5 acre")
+      == all_in_quotes("A,no phrase matched,.5 acre")
   })
 }
 
@@ -272,7 +244,7 @@ test "a formula after a semicolon is still guarded" with scenarios {
   (typed, written) = each((";{formula}", ";'{formula}"), ("; {formula}", "; {formula}"))
   with_tool(() => {
     expect table_for("review", "A,Auto,2027-01-01,1,5,Barn{typed}") + "\n"
-      == quoted("A,no phrase matched,Barn{written}")
+      == all_in_quotes("A,no phrase matched,Barn{written}")
   })
 }
 
@@ -288,8 +260,7 @@ test "a mistake in any file is named, and nothing is reported" with scenarios {
   )
   with_tool(() => {
     write_file(file, ((scenarios.read_file(file) else panic("it's an example")).bytes) + row)
-    expect run_command("{lists} policies.csv")
-      == CommandResult { exit_code: 1, stderr: "seasonal: {file}: {message}\n" }
+    expect run("policies.csv") == refuses("{file}: {message}")
   })
 }
 
@@ -303,7 +274,7 @@ test "a damaged file gets a report or a named mistake" (position: u16, new_byte:
     if new_byte is some(byte) { contents[at] = byte } else { contents.truncate(at) }
     write_file(file, contents)
 
-    result = run_command("{lists} policies.csv")
+    result = run("policies.csv")
     if result.exit_code == 0 {
       expect result.stdout.contains("For review") and result.stderr == ""
     } else {
@@ -315,16 +286,16 @@ test "a damaged file gets a report or a named mistake" (position: u16, new_byte:
 test "a wrong command line, or a file that can't be read, exits with 2" with scenarios {
   with_tool(() => {
     expect run_command("policies.csv").exit_code == 2
-    expect run_command("{lists} may.csv")
+    expect run("may.csv")
       == CommandResult { exit_code: 2, stderr: "seasonal: may.csv: no such file or folder\n" }
     write_file("latin1.csv", [0xe9, '\n'])
-    expect run_command("{lists} latin1.csv").exit_code == 2
+    expect run("latin1.csv").exit_code == 2
   })
 }
 
 test "a reader that goes away ends the tool with 141" with scenarios {
   with_tool(() => {
-    process = start_command("{lists} policies.csv")
+    process = start_command("{list_options} policies.csv")
     process.close_output()
     expect process.wait_for_exit(1m) == 141
   })
@@ -333,7 +304,7 @@ test "a reader that goes away ends the tool with 141" with scenarios {
 test "a second phrase list is a wrong option" with scenarios {
   with_tool(() => {
     write_file("more.csv", "phrase,kind,curve\nbakery,risk,uniform\n")
-    expect run_command("{lists} --phrases more.csv --csv policies policies.csv") == CommandResult {
+    expect run("--phrases more.csv --csv policies policies.csv") == CommandResult {
       exit_code: 2,
       stderr: "seasonal: --phrases was given twice (see --help)\n",
     }

@@ -2,11 +2,11 @@
 // none of the program's code.
 import csv
 import random
-import server/scenarios { run_command }
-import ./main
+import server/scenarios { write_file }
+import ./test_helpers/descriptions { Description }
+import ./test_helpers/running { run, with_files, with_tool }
 import ./test_helpers/samples
 import ./test_helpers/splitting
-import ./test_helpers/descriptions { Description }
 
 type Line = auto | marine
 type Year = Int where 2026 <= it <= 2029
@@ -350,7 +350,7 @@ fn section(title: Str, headings: Str, rows: [Text]) -> Text {
 }
 
 fn printed(options: Str) -> Text {
-  result = run_command("--curves curves --phrases phrases {options} first second")
+  result = run("{options} first.csv second.csv")
   expect result.exit_code == 0
   result.stdout
 }
@@ -360,7 +360,7 @@ fn printed_rows(table: Str, options: Str) -> List<Text> {
     .map(row => row.map(csv.unescape_formula).join("|"))
 }
 
-fn quoted(cell: Str) -> Text { "\"{cell.replace("\"", "\"\"")}\"" }
+fn quoted_cell(cell: Str) -> Text { "\"{cell.replace("\"", "\"\"")}\"" }
 
 // The file has a `curve` column only if one of its policies needs it.
 fn policies_csv(lists: Lists, book: [Written], from: Int, to: Int) -> Text {
@@ -369,7 +369,7 @@ fn policies_csv(lists: Lists, book: [Written], from: Int, to: Int) -> Text {
   for id in from..to {
     policy = book[id]
     input.add("{id},{policy.line.name},{policy.month_name(0)}-28,{policy.months},")
-    input.add("{dollars(policy.cents)},{quoted(policy.description.typed())}")
+    input.add("{dollars(policy.cents)},{quoted_cell(policy.description.typed())}")
     if has_column { input.add(", {lists.own_curve(policy) else ""}") }
     input.add("\n")
   }
@@ -395,6 +395,12 @@ fn change_rows(book: [Written]) -> List<Text> {
   rows
 }
 
+// Writes the first half of the book as first.csv, and the rest as second.csv.
+fn write_book(lists: Lists, book: [Written]) {
+  write_file("first.csv", policies_csv(lists, book, 0, book.size / 2))
+  write_file("second.csv", policies_csv(lists, book, book.size / 2, book.size))
+}
+
 fn check_tables(
   curves_csv: Str,
   phrases_csv: Str,
@@ -407,25 +413,16 @@ fn check_tables(
   as_of = book.first().map(policy => policy.month_name(Int(when) % (policy.last_month() + 3)))
     else "2027-06"
   expected = model(lists, book, as_of)
-  scenarios.run(
-    main.main,
-    autostart: false,
-    files: [
-      ("curves", curves_csv),
-      ("phrases", phrases_csv),
-      ("first", policies_csv(lists, book, 0, book.size / 2)),
-      ("second", policies_csv(lists, book, book.size / 2, book.size)),
-    ],
-    () => {
-      changes = splitting.write_changes(splitting.split(change_rows(book), cuts))
-      expect printed_rows("policies", changes) == expected.policies
-      expect printed_rows("review", changes) == expected.review
-      expect printed_rows("schedule", changes) == expected.schedule
-      expect printed_rows("totals", changes) == expected.totals
-      expect printed_rows("reserve", "{changes} --as-of {as_of}") == expected.reserve
-      expect printed("{changes} --as-of {as_of}").lines().map(one_line) == expected.report()
-    },
-  )
+  with_files([("curves.csv", curves_csv), ("phrases.csv", phrases_csv)], () => {
+    write_book(lists, book)
+    changes = splitting.write_parts(splitting.split(change_rows(book), cuts))
+    expect printed_rows("policies", changes) == expected.policies
+    expect printed_rows("review", changes) == expected.review
+    expect printed_rows("schedule", changes) == expected.schedule
+    expect printed_rows("totals", changes) == expected.totals
+    expect printed_rows("reserve", "{changes} --as-of {as_of}") == expected.reserve
+    expect printed("{changes} --as-of {as_of}").lines().map(one_line) == expected.report()
+  })
 }
 
 test "every table matches the model" (book: List<Written>, when: u8, cuts: splitting.Cuts)
@@ -445,27 +442,16 @@ test "setting one policy's curve leaves every other policy's rows alone" (
   own_curve: u8,
 ) with scenarios {
   id = Int(position) % (others.size + 1)
-  scenarios.run(
-    main.main,
-    autostart: false,
-    files: [("curves", samples.curves_csv), ("phrases", samples.phrases_csv)],
-    () => {
-      var reports = List<List<Text>>()
-      for pick in [none, own_curve] {
-        book = others[..id] + [Written { ..reviewed, own_curve: pick }] + others[id..]
-        scenarios.write_file("first", policies_csv(example_lists(), book, 0, book.size / 2))
-        scenarios.write_file(
-          "second",
-          policies_csv(example_lists(), book, book.size / 2, book.size),
-        )
-        reports.push(
-          ["policies", "schedule", "review"].flat_map(table => rows_apart_from(id, table))
-        )
-      }
+  with_tool(() => {
+    var reports = List<List<Text>>()
+    for pick in [none, own_curve] {
+      book = others[..id] + [Written { ..reviewed, own_curve: pick }] + others[id..]
+      write_book(example_lists(), book)
+      reports.push(["policies", "schedule", "review"].flat_map(table => rows_apart_from(id, table)))
+    }
 
-      expect reports[0] == reports[1]
-    },
-  )
+    expect reports[0] == reports[1]
+  })
 }
 
 // A curve, as the points that some months are given. Its peak gets whatever is left of 10,000.
@@ -521,7 +507,7 @@ test "every table matches the model, whatever the curves and phrases" (
     }
 
     meaning = if phrase.curve is some(curve) { "risk,{curve}" } else { "negating," }
-    phrases_csv.add("{quoted(phrase.text)},{meaning}\n")
+    phrases_csv.add("{quoted_cell(phrase.text)},{meaning}\n")
   }
 
   check_tables(curves_csv, phrases_csv, lists, book, when, cuts)

@@ -1,7 +1,7 @@
 // These tests run the real main on drawn command lines.
 import random
-import server/scenarios { CommandResult, run_command, write_file }
-import ./main
+import server/scenarios { run_command, write_file }
+import ./test_helpers/running { refuses, with_files }
 import ./test_helpers/samples
 
 // A policies file has no option.
@@ -42,7 +42,7 @@ fn with_arguments(others: [Argument], seed: u8, scene: fn([Argument], Str)) {
     [Argument { role: :curves }, Argument { role: :phrases }, Argument { role: :policies }] + others
   var rng = random.new(seed)
   rng.shuffle(edit arguments)
-  scenarios.run(main.main, autostart: false, files: files.map(x => (x.0, x.1.bytes)), () => {
+  with_files(files.map(x => (x.0, x.1.bytes)), () => {
     scene(arguments, arguments.map(argument => argument.typed()).join(" "))
   })
 }
@@ -74,10 +74,9 @@ test "every file that's named is used, or the run stops and says why" (
     for (name, text) in files {
       if not arguments.any(argument => argument.value() == name) { continue }
       write_file(name, "{text}stray\n")
-      expect run_command(command) == CommandResult {
-        exit_code: 1,
-        stderr: "seasonal: {name}: line {text.lines().size + 1}: a row has a different number of cells than the header\n",
-      }
+      expect run_command(command) == refuses(
+        "{name}: line {text.lines().size + 1}: a row has a different number of cells than the header"
+      )
 
       write_file(name, text)
     }

@@ -1,5 +1,5 @@
-import ./test_helpers/samples
 import ./sheet { Mistake }
+import ./test_helpers/samples
 
 fn found_in(description: Str) -> Text {
   by_clause = samples.phrase_list().find_by_clause(description)

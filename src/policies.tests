@@ -1,7 +1,5 @@
-import ./test_helpers/samples
 import ./sheet { BadFile, File, Mistake }
-
-const header = "policy,line,start,months,premium,description\n"
+import ./test_helpers/samples { policies_header }
 
 fn read_one(text: Str, curves_by_name: Map<Text, Curve> = Map()) -> List<Policy> {
   read([File { name: "policies.csv", text }], curves_by_name) catch bad { fail bad.mistake }
@@ -10,7 +8,7 @@ fn read_one(text: Str, curves_by_name: Map<Text, Curve> = Map()) -> List<Policy>
 test "a policy is read, and may have no description or a return premium" {
   term = Term { first: time.YearMonth { year: 2027, month: 3 }, months: 6 }
   expect read_one(
-    header + "P-1, Marine ,2027-03-31,6,1200.5,\"Boat, 24 ft\"\nP-2,Auto,2027-03-01,6,-7,"
+    policies_header + "P-1, Marine ,2027-03-31,6,1200.5,\"Boat, 24 ft\"\nP-2,Auto,2027-03-01,6,-7,"
   )
     == [
       Policy { id: "P-1", line: "Marine", term, premium: 1200.50, description: "Boat, 24 ft" },
@@ -32,12 +30,12 @@ test "a bad cell is refused" {
     ("A,Auto,2027-01-01,12,5.001,", "the premium isn't an amount such as 1200.50"),
     ("A,Auto,2027-01-01,12,,", "the premium isn't an amount such as 1200.50"),
   )
-  expect read_one(header + row) fails Mistake { line: 2, message }
+  expect read_one(policies_header + row) fails Mistake { line: 2, message }
 }
 
 test "a premium that a spreadsheet has rounded to an exponent is refused" {
   rows = "D1,Misc,2027-01-01,12,1000.00,\nD2,Misc,2027-01-01,12,1.23E+06,"
-  expect read_one(header + rows) fails Mistake {
+  expect read_one(policies_header + rows) fails Mistake {
     line: 3,
     message: "the premium has an exponent, so a spreadsheet may have rounded it",
   }
@@ -48,18 +46,19 @@ test "a premium is read only if its digits are written out" (dollars: u32, power
   (sign, factor) = each(("", 1), ("+", 1), ("-", -1))
   (fraction, cents) = each(("", 0), (".", 0), (".5", 50), (".25", 25), (".250", 25))
   row = "A,Auto,2027-01-01,12,{sign}{dollars}{fraction}"
-  expect read_one("{header}{row},")[0].premium.units == factor * (Int(dollars) * 100 + cents)
+  expect read_one("{policies_header}{row},")[0].premium.units
+    == factor * (Int(dollars) * 100 + cents)
 
   exponent = "{each("e", "E")}{each("", "+", "-", "+0")}{power}"
-  expect read_one("{header}{row}{exponent},") fails Mistake { line: 2, .. }
+  expect read_one("{policies_header}{row}{exponent},") fails Mistake { line: 2, .. }
 }
 
 test "the last month of the calendar can be used" {
-  expect read_one(header + "A,Auto,9999-12-31,1,5,").size == 1
+  expect read_one(policies_header + "A,Auto,9999-12-31,1,5,").size == 1
 }
 
 test "a policy can't be counted twice" {
-  expect read_one(header + "A,Auto,2027-01-01,12,5,\n".repeat(2)) fails Mistake {
+  expect read_one(policies_header + "A,Auto,2027-01-01,12,5,\n".repeat(2)) fails Mistake {
     line: 3,
     message: "the policy \"A\" is also on line 2",
   }
@@ -67,16 +66,20 @@ test "a policy can't be counted twice" {
 
 test "premiums that a total couldn't hold are refused" {
   largest = "A,Auto,2027-01-01,12,92233720368547758.07,\n"
-  expect read_one(header + largest).size == 1
+  expect read_one(policies_header + largest).size == 1
   expect read_one(
-    header + largest + "B,Auto,2027-01-01,12,{each("0.01", "-0.01")},"
+    policies_header + largest + "B,Auto,2027-01-01,12,{each("0.01", "-0.01")},"
   ) fails Mistake { line: 3, message: "the premiums are too large to add up" }
 }
 
 test "the limit on premiums covers all the files together" {
-  jan = File { name: "jan.csv", text: header + "A,Auto,2027-01-01,12,92233720368547758.06," }
-  feb = File { name: "feb.csv", text: header + "B,Auto,2027-02-01,12,-0.01," }
-  mar = File { name: "mar.csv", text: header + "C,Auto,2027-03-01,12,0.01," }
+  jan = File {
+    name: "jan.csv",
+    text: policies_header + "A,Auto,2027-01-01,12,92233720368547758.06,",
+  }
+
+  feb = File { name: "feb.csv", text: policies_header + "B,Auto,2027-02-01,12,-0.01," }
+  mar = File { name: "mar.csv", text: policies_header + "C,Auto,2027-03-01,12,0.01," }
   expect read([jan, feb], Map()).size == 2
   expect read([jan, feb, mar], Map()) fails BadFile {
     name: "mar.csv",
@@ -86,7 +89,7 @@ test "the limit on premiums covers all the files together" {
 
 // Returns the name of the curve that's read from a policy's `curve` cell.
 fn own_curve(cell: Str, start: Str = "2027-01-01", months: Int = 12) -> Text? {
-  text = "curve,{header}{cell},A,Auto,{start},{months},5,"
+  text = "curve,{policies_header}{cell},A,Auto,{start},{months},5,"
   read_one(text, samples.curves_by_name())[0].own_curve?.name
 }
 
@@ -111,7 +114,7 @@ test "a policy's own curve needs weight in just one month of the term" {
 }
 
 test "a policy can't have two curves of its own" {
-  expect read_one("curve,Curve,{header}") fails Mistake {
+  expect read_one("curve,Curve,{policies_header}") fails Mistake {
     line: 1,
     message: "the header has more than one column \"curve\"",
   }

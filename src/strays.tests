@@ -1,54 +1,32 @@
 // These tests put stray quotes and commas in the files.
 import random
-import server/scenarios { CommandResult, run_command, write_file }
+import server/scenarios { write_file }
 import ./changes
-import ./main
 import ./policies
-import ./test_helpers/samples
 import ./sheet
+import ./test_helpers/running { prints, refuses, run, with_tool, write_policies }
+import ./test_helpers/samples
 
-// Runs a test's commands on a machine that has the example lists and one policy.
-fn with_tool(scene: fn()) {
-  scenarios.run(
-    main.main,
-    autostart: false,
-    files: [("curves.csv", samples.curves_csv), ("phrases.csv", samples.phrases_csv)],
-    () => {
-      write_file("p.csv", samples.policies_header + "M1,Marine,2027-01-15,12,1000.00,Fishing boat")
-      scene()
-    },
-  )
-}
-
-fn run(arguments: Str) -> CommandResult {
-  run_command("--curves curves.csv --phrases phrases.csv {arguments}")
-}
-
-fn refuses(place: Str, message: Str) -> CommandResult {
-  CommandResult { exit_code: 1, stderr: "seasonal: {place}: {message}\n" }
-}
-
+const one_boat = "M1,Marine,2027-01-15,12,1000.00,Fishing boat"
 const stray_quote = "a cell seems to hold other rows, so look for a stray quote"
 
 test "a stray quote doesn't lose policies" with scenarios {
   with_tool(() => {
-    write_file(
-      "p.csv",
-      samples.policies_header + """
-        M1,Marine,2027-01-15,12,1000.00,"Sea Ray boat
-        L1,Liability,2027-01-01,12,600.00,Bakery
-        L2,Liability,2027-01-01,12,900.00,Snow plowing blade 96"
+    write_policies("""
+      M1,Marine,2027-01-15,12,1000.00,"Sea Ray boat
+      L1,Liability,2027-01-01,12,600.00,Bakery
+      L2,Liability,2027-01-01,12,900.00,Snow plowing blade 96"
 
-        """,
-    )
-    expect run("p.csv") == refuses("p.csv: line 2", stray_quote)
+      """)
+    expect run("policies.csv") == refuses("policies.csv: line 2: {stray_quote}")
   })
 }
 
 test "a stray quote in an ignored column doesn't lose changes" with scenarios {
   with_tool(() => {
+    write_policies(one_boat)
     write_file(
-      "c.csv",
+      "changes.csv",
       """
         date,policy,kind,premium,note
         2027-05-02,M1,endorsement,50.00,trailer
@@ -57,7 +35,8 @@ test "a stray quote in an ignored column doesn't lose changes" with scenarios {
 
         """,
     )
-    expect run("--changes c.csv --csv policies p.csv") == refuses("c.csv: line 3", stray_quote)
+    expect run("--changes changes.csv --csv policies policies.csv")
+      == refuses("changes.csv: line 3: {stray_quote}")
   })
 }
 
@@ -74,7 +53,7 @@ test "other cells of several lines are accepted, as is any in the lists" with sc
         """,
     )
     write_file(
-      "p.csv",
+      "policies.csv",
       """
         ,policy,line,start,months,premium,description,,
         1,M1,Marine,2027-01-15,12,1000.00,"Boat, motor, trailer, cover
@@ -85,15 +64,12 @@ test "other cells of several lines are accepted, as is any in the lists" with sc
         Two trucks",,
         """,
     )
-    expect run("--csv policies p.csv") == CommandResult {
-      stdout: """
-        policy,line,premium,curve,phrase,reason
-        M1,Marine,1000.00,boat,boat,longest match
-        M2,Marine,800.00,boat,jet ski,longest match
-        L1,Liability,900.00,snow,snow plowing,longest match
-
-        """,
-    }
+    expect run("--csv policies policies.csv") == prints("""
+      policy,line,premium,curve,phrase,reason
+      M1,Marine,1000.00,boat,boat,longest match
+      M2,Marine,800.00,boat,jet ski,longest match
+      L1,Liability,900.00,snow,snow plowing,longest match
+      """)
   })
 }
 
@@ -104,21 +80,22 @@ fn unnamed(column: Int) -> Text {
 test "a stray comma doesn't lose the end of a description" with scenarios {
   with_tool(() => {
     write_file(
-      "p.csv",
+      "policies.csv",
       """
         policy,line,start,months,premium,description,,
         M1,Marine,2027-01-15,12,1000.00,Jet ski,,
         M2,Marine,2027-01-15,12,1000.00,Boat, not seasonal,
         """,
     )
-    expect run("--csv policies p.csv") == refuses("p.csv: line 3", unnamed(7))
+    expect run("--csv policies policies.csv") == refuses("policies.csv: line 3: {unnamed(7)}")
   })
 }
 
 test "a stray comma doesn't lose the end of an amount" with scenarios {
   with_tool(() => {
-    write_file("c.csv", "policy,date,kind,premium,,\nM1,2027-06-20,endorsement,1,200.00,")
-    expect run("--changes c.csv p.csv") == refuses("c.csv: line 2", unnamed(5))
+    write_policies(one_boat)
+    write_file("changes.csv", "policy,date,kind,premium,,\nM1,2027-06-20,endorsement,1,200.00,")
+    expect run("--changes changes.csv policies.csv") == refuses("changes.csv: line 2: {unnamed(5)}")
   })
 }
 
@@ -129,7 +106,7 @@ test "text under an unnamed column is a mistake in the lists too" with scenarios
   )
   with_tool(() => {
     write_file(file, "{header}\n{row}")
-    expect run("p.csv") == refuses("{file}: line 2", unnamed(column))
+    expect run("policies.csv") == refuses("{file}: line 2: {unnamed(column)}")
   })
 }
 

@@ -1,6 +1,5 @@
 // Shares rows of changes among files, for the tests that run the real main.
-import server/scenarios { write_file }
-import ./samples
+import ./running
 
 // Each file slows a simulated run, so test/large.sh tries hundreds instead.
 pub type Cuts = List<u8> where it.size <= 4
@@ -12,10 +11,10 @@ pub fn split(rows: [Text], cuts: [u8]) -> List<List<Text>> {
 }
 
 // Writes the parts as changes0.csv, changes1.csv and so on, and returns the options that name them.
-pub fn write_changes(parts: [List<Text>]) -> Text {
+pub fn write_parts(parts: [List<Text>]) -> Text {
   var options = List<Text>()
   for at, rows in parts {
-    write_file("changes{at}.csv", samples.changes_header + rows.join("\n"))
+    running.write_changes(rows.join("\n"), "changes{at}.csv")
     options.push("--changes changes{at}.csv")
   }
 

@@ -30,6 +30,22 @@ pub fn write_changes(rows: Str, name: Str = "changes.csv") {
   write_file(name, samples.changes_header + rows)
 }
 
+// Writes jan.csv, jun.csv and aug.csv. June's columns are in another order.
+pub fn write_three_months() {
+  write_policies(
+    """
+      M1,Marine,2027-01-15,12,1000.00,Fishing boat
+      L1,Liability,2027-01-20,12,1200.00,Corner bakery
+      """,
+    "jan.csv",
+  )
+  write_file(
+    "jun.csv",
+    "description,policy,line,premium,start,months\nJet ski,M2,Marine,620.00,2027-06-30,3",
+  )
+  write_policies("F1,Farm,2027-08-01,12,500.00,Orchard", "aug.csv")
+}
+
 // Runs the program with curves.csv, phrases.csv and these other arguments.
 pub fn run(arguments: Str) -> CommandResult { run_command("{list_options} {arguments}") }
 

@@ -21,6 +21,12 @@ pub const policies_header = "policy,line,start,months,premium,description\n"
 pub const header_with_curve = "policy,line,start,months,premium,description,curve\n"
 pub const changes_header = "policy,date,kind,premium\n"
 
+// Rows of a policies file, for tests that change them.
+pub const two_boats = """
+  M1,Marine,2027-01-15,12,1000.00,Fishing boat
+  M2,Marine,2027-01-20,12,2000.00,Jet ski
+  """
+
 // Reads rows of a policies file.
 pub fn written(rows: Str) -> List<policies.Policy> {
   policies.read(

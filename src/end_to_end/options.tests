@@ -1,8 +1,49 @@
-// These tests run the real main on drawn command lines.
+// Right and wrong command lines.
 import random
-import server/scenarios { run_command, write_file }
-import ./test_helpers/running { refuses, with_files }
-import ./test_helpers/samples
+import server/scenarios { CommandResult, run_command, write_file }
+import ../test_helpers/running {
+  refuses, run, with_files, with_tool, write_changes, write_policies,
+}
+import ../test_helpers/samples
+
+test "there has to be a policies file" with scenarios {
+  with_tool(() => { expect run("--csv policies").exit_code == 2 })
+}
+
+test "the reserve needs a month like 2027-06" with scenarios {
+  options = each(
+    "--csv reserve",
+    "--as-of 2027-6",
+    "--as-of 2027-13",
+    "--as-of 2027-00",
+    "--as-of 27-06",
+    "--as-of +027-06",
+    "--as-of 2027-06-30",
+    "--as-of=",
+    "--as-of June --csv totals",
+  )
+  with_tool(() => {
+    result = run("{options} policies.csv")
+    expect result.exit_code == 2 and result.stdout == "" and result.stderr.contains("--as-of")
+  })
+}
+
+test "a changes file can't be given twice by the same name" with scenarios {
+  with_tool(() => {
+    write_policies(samples.two_boats)
+    write_changes("M1,2027-05-01,cancellation,", "may.csv")
+    write_changes("M2,2027-06-10,endorsement,78.00", "jun.csv")
+    expect run("--changes jun.csv --changes may.csv --changes jun.csv --csv schedule policies.csv")
+      == CommandResult {
+        exit_code: 2,
+        stderr: "seasonal: --changes: names the same file twice (see --help)\n",
+      }
+
+    // Names are compared exactly, so this books the endorsement twice.
+    expect run("--changes jun.csv --changes ./jun.csv --csv policies policies.csv").stdout
+      .contains("M2,Marine,2156.00")
+  })
+}
 
 // A policies file has no option.
 table Role | option: Str | first: Str      | second: Str     | may_repeat: Bool = false {

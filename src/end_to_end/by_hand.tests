@@ -1,7 +1,7 @@
-// These tests set policies' curves by hand, with the real main on a simulated machine.
+// Curves that are set by hand.
 import server/scenarios { write_file }
-import ./test_helpers/running { prints, refuses, run, with_tool, write_changes, write_policies }
-import ./test_helpers/samples
+import ../test_helpers/running { prints, refuses, run, with_tool, write_changes, write_policies }
+import ../test_helpers/samples
 
 fn write_with_curves(rows: Str) { write_file("policies.csv", samples.header_with_curve + rows) }
 

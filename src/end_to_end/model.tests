@@ -3,10 +3,10 @@
 import csv
 import random
 import server/scenarios { write_file }
-import ./test_helpers/descriptions { Description }
-import ./test_helpers/running { run, with_files, with_tool }
-import ./test_helpers/samples
-import ./test_helpers/splitting
+import ../test_helpers/descriptions { Description }
+import ../test_helpers/running { run, with_files, with_tool }
+import ../test_helpers/samples
+import ../test_helpers/splitting
 
 type Line = auto | marine
 type Year = Int where 2026 <= it <= 2029

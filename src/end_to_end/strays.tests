@@ -1,11 +1,11 @@
-// These tests put stray quotes and commas in the files.
+// Stray quotes and commas in the files.
 import random
 import server/scenarios { write_file }
-import ./changes
-import ./policies
-import ./sheet
-import ./test_helpers/running { prints, refuses, run, with_tool, write_policies }
-import ./test_helpers/samples
+import ../changes
+import ../policies
+import ../sheet
+import ../test_helpers/running { prints, refuses, run, with_tool, write_policies }
+import ../test_helpers/samples
 
 const one_boat = "M1,Marine,2027-01-15,12,1000.00,Fishing boat"
 const stray_quote = "a cell seems to hold other rows, so look for a stray quote"

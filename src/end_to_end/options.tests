@@ -6,6 +6,20 @@ import ../test_helpers/running {
 }
 import ../test_helpers/samples
 
+test "there have to be curves and phrases" with scenarios {
+  with_tool(() => { expect run_command("policies.csv").exit_code == 2 })
+}
+
+test "a second phrase list is a wrong option" with scenarios {
+  with_tool(() => {
+    write_file("more.csv", "phrase,kind,curve\nbakery,risk,uniform\n")
+    expect run("--phrases more.csv --csv policies policies.csv") == CommandResult {
+      exit_code: 2,
+      stderr: "seasonal: --phrases was given twice (see --help)\n",
+    }
+  })
+}
+
 test "there has to be a policies file" with scenarios {
   with_tool(() => { expect run("--csv policies").exit_code == 2 })
 }

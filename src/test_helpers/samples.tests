@@ -27,6 +27,16 @@ pub const two_boats = """
   M2,Marine,2027-01-20,12,2000.00,Jet ski
   """
 
+// Returns a policy for each description, for all of 2027. Their ids count from 1.
+pub fn for_a_year(descriptions: [Str]) -> Text {
+  var rows = ""
+  for at, description in descriptions {
+    rows.add("{at + 1},Misc,2027-01-01,12,1000.00,\"{description}\"\n")
+  }
+
+  rows
+}
+
 // Reads rows of a policies file.
 pub fn written(rows: Str) -> List<policies.Policy> {
   policies.read(

@@ -98,3 +98,17 @@ test "changes give the same report or the same mistake, however they're split am
       == CommandResult { ..whole, stderr }
   })
 }
+
+test "a late endorsement is named before an earlier file's amounts" with scenarios {
+  with_tool(() => {
+    write_policies(samples.two_boats)
+    write_changes(
+      "M1,2027-03-01,endorsement,-1000.01\nM2,2027-05-01,cancellation,-9000.00",
+      "a.csv",
+    )
+    write_changes("M2,2027-05-31,endorsement,5.00\nM2,2027-06-01,endorsement,5.00", "b.csv")
+    expect run("--changes a.csv --changes b.csv policies.csv") == refuses(
+      "b.csv: line 3: the endorsement is in a later month than its policy's cancellation"
+    )
+  })
+}

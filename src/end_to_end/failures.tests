@@ -12,6 +12,16 @@ test "a mistake in any file is named, and nothing is reported" with scenarios {
       "ski,1,1,1,1,1,1,1,1,1,1,1,1",
       "line 5: the weights of \"ski\" sum to 12, not 10000",
     ),
+    (
+      "curves.csv",
+      "ski,3000,3000,1500,0,0,0,0,0,0,0,0,2499",
+      "line 5: the weights of \"ski\" sum to 9999, not 10000",
+    ),
+    (
+      "phrases.csv",
+      "BOAT,risk,boat\nJet-Ski,risk,snow",
+      "line 13: \"Jet-Ski\" already has another meaning, as \"jet ski\"",
+    ),
     ("phrases.csv", "ski lift,risk,ski", "line 12: there's no curve called \"ski\""),
     ("policies.csv", "Z,Auto,2027-01-01,0,5,", "line 6: the term is shorter than one month"),
   )

@@ -68,3 +68,33 @@ test "a formula after a semicolon is still guarded" with scenarios {
       == all_in_quotes("A,no phrase matched,Barn{written}")
   })
 }
+
+test "the totals are in order of line and then year" with scenarios {
+  with_tool(() => {
+    write_policies("""
+      M1,Marine,2027-07-15,12,1000.00,Fishing boat
+      L1,Liability,2027-11-01,5,500.00,Snow plowing
+      F1,Farm,2027-09-01,2,410.00,Orchard
+      L2,Liability,2027-12-01,2,55.00,Snow removal
+      """)
+    expect run("--csv totals policies.csv") == prints("""
+      line,year,jan,feb,mar,apr,may,jun,jul,aug,sep,oct,nov,dec,total
+      Farm,2027,0.00,0.00,0.00,0.00,0.00,0.00,0.00,0.00,220.00,190.00,0.00,0.00,410.00
+      Liability,2027,0.00,0.00,0.00,0.00,0.00,0.00,0.00,0.00,0.00,0.00,50.00,150.00,200.00
+      Liability,2028,180.00,125.00,50.00,0.00,0.00,0.00,0.00,0.00,0.00,0.00,0.00,0.00,355.00
+      Marine,2027,0.00,0.00,0.00,0.00,0.00,0.00,220.00,200.00,110.00,40.00,10.00,0.00,580.00
+      Marine,2028,0.00,0.00,20.00,60.00,140.00,200.00,0.00,0.00,0.00,0.00,0.00,0.00,420.00
+      """)
+  })
+}
+
+test "only the row that has a formula is put in quotes" with scenarios {
+  with_tool(() => {
+    write_policies("A1,Misc,2027-01-01,12,100.00,=1+1\nA2,Misc,2027-01-01,12,100.00,Barn")
+    expect run("--csv review policies.csv") == prints("""
+      policy,reason,description
+      "A1","no phrase matched","'=1+1"
+      A2,no phrase matched,Barn
+      """)
+  })
+}

@@ -69,11 +69,16 @@ test "the reserve can be printed as CSV" with scenarios {
 test "with no policies, the reserve is zero" with scenarios {
   with_tool(() => {
     write_policies("", "empty.csv")
-    expect run("--as-of 2027-06 empty.csv").stdout.ends_with("""
+    expect run("--as-of 2027-06 empty.csv") == prints("""
+      Policies: none
+
+      Earned by line of business: none
+
+      For review: none
+
       Reserve at 2027-06
       line       opening  written  earned  closing
       All lines     0.00     0.00    0.00     0.00
-
       """)
   })
 }

@@ -1,6 +1,6 @@
 // Which policies are listed for review, and why. by_hand.tests has those with a curve of their own.
-import server/scenarios
-import ../test_helpers/running { run, table_for, with_tool, write_policies }
+import server/scenarios { write_file }
+import ../test_helpers/running { prints, run, table_for, with_tool, write_policies }
 import ../test_helpers/samples
 
 test "phrases that disagree get a policy listed, and leave its curve alone" with scenarios {
@@ -81,5 +81,47 @@ test "a term that's nearly out of season is listed, and earns by its curve" with
       C6,Misc,2027-07,0.00
       C6,Misc,2027-08,0.00
       """
+  })
+}
+
+test "each policy is listed for the first reason that applies" with scenarios {
+  with_tool(() => {
+    write_file(
+      "policies.csv",
+      """
+        policy,line,start,months,premium,description,curve
+        A1,Misc,2027-01-01,12,1000.00,"Bakery, open all year",
+        A2,Misc,2027-06-01,3,250.00,Snow plowing and a boat,
+        A3,Misc,2027-03-01,6,100.00,Snow plowing and a boat,
+        A4,Misc,2027-01-01,12,1000.00,Snow plowing and a boat,
+        A5,Misc,2027-03-01,6,500.00,"Boat, not seasonal",snow
+        A6,Misc,2027-01-01,12,1000.00,Corner bakery,
+        A7,Misc,2027-03-01,6,100.00,Salting driveways,snow
+        """,
+    )
+    expect run("policies.csv") == prints("""
+      Policies
+      policy  line  premium  curve    phrase        reason
+      A1      Misc  1000.00  uniform  all year      negating phrase alone
+      A2      Misc   250.00  uniform  snow plowing  snow has no weight in the term
+      A3      Misc   100.00  snow     snow plowing  longest match
+      A4      Misc  1000.00  snow     snow plowing  longest match
+      A5      Misc   500.00  uniform  not seasonal  overrides boat
+      A6      Misc  1000.00  uniform                no phrase matched
+      A7      Misc   100.00  snow                   set by hand
+
+      Earned by line of business
+      line       year     jan     feb     mar     apr     may     jun     jul     aug     sep     oct     nov     dec    total
+      Misc       2027  466.80  416.60  549.90  250.20  249.90  333.20  333.60  333.20  166.60  166.80  266.60  416.60  3950.00
+      All lines  2027  466.80  416.60  549.90  250.20  249.90  333.20  333.60  333.20  166.60  166.80  266.60  416.60  3950.00
+
+      For review
+      policy  reason                              description
+      A2      snow has no weight in the term      Snow plowing and a boat
+      A3      snow has little weight in the term  Snow plowing and a boat
+      A4      also matches boat                   Snow plowing and a boat
+      A5      snow is set by hand but overridden  Boat, not seasonal
+      A6      no phrase matched                   Corner bakery
+      """)
   })
 }

@@ -163,8 +163,20 @@ fn Lists.verdict_on(self, description: Description) -> Verdict {
   Verdict { phrase: negation.text, reason: "negating phrase alone" }
 }
 
+// Returns the verdict that's reported, once the policy's own curve and its term have had their say.
+fn Lists.final_verdict(self, policy: Written) -> Verdict {
+  verdict = @verdict_on(policy.description)
+  if @own_curve(policy) is some(curve)
+      and (curve == "uniform" or not verdict.reason.starts_with("overrides")) {
+    return Verdict { curve, reason: "set by hand" }
+  }
+
+  if @weights(verdict.curve, policy).sum() > 0 { return verdict }
+  Verdict { phrase: verdict.phrase, reason: "{verdict.curve} has no weight in the term" }
+}
+
 // Returns the first phrase that points away from a longest match, and isn't inside a risk phrase.
-fn Lists.also_matched(self, description: Description, verdict: Verdict) -> Text? {
+fn Lists.disagreeing_phrase(self, description: Description, verdict: Verdict) -> Text? {
   if verdict.reason != "longest match" { return none }
   for clause in description.plain() {
     places = @places_in(clause)
@@ -183,6 +195,23 @@ fn Lists.also_matched(self, description: Description, verdict: Verdict) -> Text?
   }
 
   none
+}
+
+fn Lists.review_reason(self, policy: Written, verdict: Verdict) -> Text? {
+  if @own_curve(policy) is some(curve) {
+    if verdict.reason == "set by hand" { return none }
+    return "{curve} is set by hand but overridden"
+  }
+
+  if verdict.reason.ends_with("has no weight in the term") or verdict.phrase == "" {
+    return verdict.reason
+  }
+
+  if @weights(verdict.curve, policy).sum() / policy.months < 200 {
+    return "{verdict.curve} has little weight in the term"
+  }
+
+  "also matches {try @disagreeing_phrase(policy.description, verdict)}"
 }
 
 // Rounds each share down, and then hands out the leftover cents one at a time.
@@ -227,82 +256,70 @@ fn dollars(cents: Int) -> Text {
   "{if cents < 0 { "-" } else { "" }}{cents.abs() / 100}.{(cents.abs() % 100).zero_pad(2)}"
 }
 
+// All that the model decides about one policy.
+data Outcome { id: Int, policy: Written, verdict: Verdict, review_reason: Text?, amounts: Amounts }
+
+fn Lists.outcome(self, id: Int, policy: Written) -> Outcome {
+  verdict = @final_verdict(policy)
+  review_reason = @review_reason(policy, verdict)
+  Outcome { id, policy, verdict, review_reason, amounts: @amounts(verdict.curve, policy) }
+}
+
+// What one policy writes and earns in a month, such as 2027-01. Months sort as their names do.
+data Posting { id: Int, line: Text, month: Text, written: Int, earned: Int }
+
+fn Outcome.postings(self) -> List<Posting> {
+  List.filled_by(@amounts.earned.size, at => Posting {
+    id: @id,
+    line: @policy.line.name,
+    month: @policy.month_name(at),
+    written: @amounts.written[at],
+    earned: @amounts.earned[at],
+  })
+}
+
 // What the model expects of each table, with the cells of a row joined by |.
 data Expected {
-  policies: List<Text> = [],
-  review: List<Text> = [],
-  schedule: List<Text> = [],
-  totals: List<Text> = [],
-  all_lines: List<Text> = [],
+  policies: List<Text>,
+  review: List<Text>,
+  schedule: List<Text>,
+  totals: List<Text>,
+  all_lines: List<Text>,
   as_of: Text,
-  reserve: List<Text> = [],
-  whole_reserve: Text = "",
+  reserve: List<Text>,
+  whole_reserve: Text,
 }
 
 fn model(lists: Lists, book: [Written], as_of: Str) -> Expected {
-  var expected = Expected { as_of }, postings = List<Posting>()
-  var by_line = Map<(Text, Int), [Int; 12]>(), all_lines = Map<(Text, Int), [Int; 12]>()
-  for id, policy in book {
-    var verdict = lists.verdict_on(policy.description)
-    own_curve = lists.own_curve(policy)
-    if own_curve is some(curve)
-        and (curve == "uniform" or not verdict.reason.starts_with("overrides")) {
-      verdict = Verdict { curve, reason: "set by hand" }
-    }
-
-    is_out_of_season = lists.weights(verdict.curve, policy).sum() == 0
-    if is_out_of_season {
-      verdict = Verdict {
-        phrase: verdict.phrase,
-        reason: "{verdict.curve} has no weight in the term",
-      }
-    }
-
-    line = Text(policy.line.name)
-    amounts = lists.amounts(verdict.curve, policy)
-    net = dollars(amounts.written.sum())
-    expected.policies.push("{id}|{line}|{net}|{verdict.curve}|{verdict.phrase}|{verdict.reason}")
-    description = one_line(policy.description.typed())
-    if own_curve is some(curve) {
-      if verdict.reason != "set by hand" {
-        expected.review.push("{id}|{curve} is set by hand but overridden|{description}")
-      }
-    } else if is_out_of_season or verdict.phrase == "" {
-      expected.review.push("{id}|{verdict.reason}|{description}")
-    } else if lists.weights(verdict.curve, policy).sum() / policy.months < 200 {
-      expected.review.push("{id}|{verdict.curve} has little weight in the term|{description}")
-    } else if lists.also_matched(policy.description, verdict) is some(phrase) {
-      expected.review.push("{id}|also matches {phrase}|{description}")
-    }
-
-    for at, cents in amounts.earned {
-      year = policy.year + (policy.month - 1 + at) / 12
-      month = (policy.month - 1 + at) % 12
-      expected.schedule.push("{id}|{line}|{policy.month_name(at)}|{dollars(cents)}")
-      postings.push(Posting {
-        line,
-        month: policy.month_name(at),
-        written: amounts.written[at],
-        earned: cents,
-      })
-
-      by_line.get_or_insert((line, year), [0; 12])[month] += cents
-      all_lines.get_or_insert((Text("All lines"), year), [0; 12])[month] += cents
-    }
+  outcomes = List.filled_by(book.size, id => lists.outcome(id, book[id]))
+  postings = outcomes.flat_map(outcome => outcome.postings())
+  by_line = postings.group_by(posting => posting.line)
+  lines = by_line.keys().sorted()
+  Expected {
+    policies: outcomes.map(policy_row),
+    review: outcomes.filter_map(review_row),
+    schedule: postings.map(schedule_row),
+    totals: lines.flat_map(line => total_rows(line, by_line[line])),
+    all_lines: total_rows("All lines", postings),
+    as_of,
+    reserve: lines.map(line => reserve_row(line, by_line[line], as_of)),
+    whole_reserve: reserve_row("All lines", postings, as_of),
   }
-
-  for line in Set.of(book.map(policy => Text(policy.line.name))).keys().sorted() {
-    expected.reserve.push(
-      reserve_row(line, postings.filter(posting => posting.line == line), as_of)
-    )
-  }
-
-  expected.whole_reserve = reserve_row("All lines", postings, as_of)
-  Expected { ..expected, totals: total_rows(by_line), all_lines: total_rows(all_lines) }
 }
 
-// What one policy writes and earns in a month. Months sort as their names do.
-data Posting { line: Text, month: Text, written: Int, earned: Int }
+fn policy_row(outcome: Outcome) -> Text {
+  Verdict { curve, phrase, reason } = outcome.verdict
+  net = dollars(outcome.amounts.written.sum())
+  "{outcome.id}|{outcome.policy.line.name}|{net}|{curve}|{phrase}|{reason}"
+}
+
+fn review_row(outcome: Outcome) -> Text? {
+  "{outcome.id}|{try outcome.review_reason}|{one_line(outcome.policy.description.typed())}"
+}
+
+fn schedule_row(posting: Posting) -> Text {
+  "{posting.id}|{posting.line}|{posting.month}|{dollars(posting.earned)}"
+}
 
 fn reserve_row(line: Str, postings: [Posting], as_of: Str) -> Text {
   during = postings.filter(posting => posting.month == as_of)
@@ -319,9 +336,15 @@ fn reserve_row(line: Str, postings: [Posting], as_of: Str) -> Text {
   "{line}|{cents.map(dollars).join("|")}"
 }
 
-fn total_rows(sums: Map<(Text, Int), [Int; 12]>) -> List<Text> {
-  sums.keys().sorted().map(key => {
-    "{key.0}|{key.1}|{sums[key].map(dollars).join("|")}|{dollars(sums[key].sum())}"
+fn total_rows(line: Str, postings: [Posting]) -> List<Text> {
+  by_year = postings.group_by(posting => Text(posting.month[..4]))
+  by_year.keys().sorted().map(year => {
+    cents = List.filled_by(12, at => {
+      month = "{year}-{(at + 1).zero_pad(2)}"
+      by_year[year].filter(posting => posting.month == month).sum(posting => posting.earned)
+    })
+
+    "{line}|{year}|{cents.map(dollars).join("|")}|{dollars(cents.sum())}"
   })
 }
 

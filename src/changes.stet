@@ -48,7 +48,7 @@ pub fn read(files: [sheet.File], written: [Policy]) -> Map<Text, Changes> {
           }
           else => fail row.mistake("the kind isn't \"endorsement\" or \"cancellation\"")
         }
-      }, is_dated: true)
+      }, guess_stray_quotes: true)
     )
   }
 

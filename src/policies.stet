@@ -21,16 +21,22 @@ pub fn read(files: [sheet.File], curves_by_name: Map<Text, Curve>) -> List<Polic
   var policies = List<Policy>(), places_by_id = Map<Text, Place>(), gross = Gross {}
   for at, file in files {
     file.parse(
-      text => sheet.each_row(text, columns, row => {
-        policy = read_policy(row, curves_by_name, edit gross)
-        if places_by_id.get(policy.id) is some(first) {
-          of_file = if first.file == at { "" } else { " of {files[first.file].name}" }
-          fail row.mistake("the policy \"{policy.id}\" is also on line {first.line}{of_file}")
-        }
+      text => sheet.each_row(
+        text,
+        columns,
+        row => {
+          policy = read_policy(row, curves_by_name, edit gross)
+          if places_by_id.get(policy.id) is some(first) {
+            of_file = if first.file == at { "" } else { " of {files[first.file].name}" }
+            fail row.mistake("the policy \"{policy.id}\" is also on line {first.line}{of_file}")
+          }
 
-        places_by_id[policy.id] = Place { file: at, line: row.line }
-        policies.push(policy)
-      }, optional: ["curve"], is_dated: true)
+          places_by_id[policy.id] = Place { file: at, line: row.line }
+          policies.push(policy)
+        },
+        optional: ["curve"],
+        guess_stray_quotes: true,
+      )
     )
   }
 

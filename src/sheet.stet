@@ -48,62 +48,76 @@ pub fn Row.filled_cell(self, column: Str) -> Text {
 pub fn Row.mistake(self, take message: Text) -> Mistake { Mistake { line: @line, message } }
 
 // Calls `handle` for each row that isn't blank. The header has to name each of `columns` once, in
-// any order and any case, and each of `optional` once at most. It may name others. If every row has
-// a date, `is_dated` lets that show where a stray quote has made several rows into one.
+// any order and any case, and each of `optional` once at most. It may name others.
+//
+// Two stray quotes can make several rows into one cell. `guess_stray_quotes` spots that by the
+// dates in those rows, so it's only for a file in which every row has one.
 pub fn each_row(
   text: Str,
   columns: [Str],
   handle: fn(Row) fails Mistake,
   optional: [Str] = [],
-  is_dated: Bool = false,
+  guess_stray_quotes: Bool = false,
 ) {
   var reader = csv.reader(text, ',')
-  header = if next_filled_row(edit reader, is_dated) { reader.row } else { List<Text>() }
+  header = if next_filled_row(edit reader) { reader.row } else { List<Text>() }
   names = header.map(name => unicode.trim(name).lower_ascii())
-  for column in columns + optional {
-    count = names.count(name => name == column)
-    if count > 1 or (count == 0 and columns.has(column)) {
-      how_many = if count == 0 { "no" } else { "more than one" }
-      fail Mistake { line: reader.line, message: "the header has {how_many} column \"{column}\"" }
-    }
-  }
+  if guess_stray_quotes { check_for_stray_quotes(header, reader.line) }
+  check_header(names, reader.line, columns, optional)
 
-  // A stray comma pushes text to the right, so columns before the first name can't have any of it.
-  first_named = names.find_where(name => not name.is_empty()) else panic("the header isn't blank")
-  while next_filled_row(edit reader, is_dated) {
+  while next_filled_row(edit reader) {
     row = Row { line: reader.line, columns: names, cells: reader.row }
-    if row.cells.size != names.size {
-      fail row.mistake("a row has a different number of cells than the header")
-    }
-
-    for at in first_named..names.size {
-      if names[at].is_empty() and not unicode.trim(row.cells[at]).is_empty() {
-        fail row.mistake(
-          "there's text in column {at + 1}, which has no name, so look for a stray comma"
-        )
-      }
-    }
-
+    if guess_stray_quotes { check_for_stray_quotes(row.cells, row.line) }
+    check_width(row)
+    check_unnamed_columns(row)
     handle(row)
   }
 }
 
 // Returns false if only blank rows are left. A spreadsheet saves one as a line of commas.
-fn next_filled_row(edit reader: csv.Reader, is_dated: Bool) -> Bool {
+fn next_filled_row(edit reader: csv.Reader) -> Bool {
   loop {
     has_row = reader.next() catch e {
       fail Mistake { line: e.line, message: e.kind.message().text() }
     }
 
     if not has_row { return false }
-    if is_dated and reader.row.any(cell => seems_to_hold_rows(cell)) {
-      fail Mistake {
-        line: reader.line,
-        message: "a cell seems to hold other rows, so look for a stray quote",
-      }
-    }
-
     if reader.row.any(cell => not unicode.trim(cell).is_empty()) { return true }
+  }
+}
+
+fn check_header(names: [Text], line: Int, columns: [Str], optional: [Str]) {
+  for column in columns + optional {
+    count = names.count(name => name == column)
+    if count > 1 or (count == 0 and columns.has(column)) {
+      how_many = if count == 0 { "no" } else { "more than one" }
+      fail Mistake { line, message: "the header has {how_many} column \"{column}\"" }
+    }
+  }
+}
+
+fn check_width(row: Row) {
+  if row.cells.size != row.columns.size {
+    fail row.mistake("a row has a different number of cells than the header")
+  }
+}
+
+// A stray comma pushes text to the right, so columns before the first name can't have any of it.
+fn check_unnamed_columns(row: Row) {
+  first_named =
+    row.columns.find_where(name => not name.is_empty()) else panic("the header isn't blank")
+  for at in first_named..row.columns.size {
+    if row.columns[at].is_empty() and not unicode.trim(row.cells[at]).is_empty() {
+      fail row.mistake(
+        "there's text in column {at + 1}, which has no name, so look for a stray comma"
+      )
+    }
+  }
+}
+
+fn check_for_stray_quotes(cells: [Text], line: Int) {
+  if cells.any(cell => seems_to_hold_rows(cell)) {
+    fail Mistake { line, message: "a cell seems to hold other rows, so look for a stray quote" }
   }
 }
 

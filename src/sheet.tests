@@ -83,7 +83,12 @@ test "unused columns and blank rows change nothing but line numbers" (
 
 // Returns whether a file with dates is refused for this cell, in a column that isn't used.
 fn looks_stray(cell: Str) -> Bool {
-  each_row("name,note\n\nAnn,\"{cell}\"", ["name"], _ => {}, is_dated: true) catch mistake {
+  each_row(
+    "name,note\n\nAnn,\"{cell}\"",
+    ["name"],
+    _ => {},
+    guess_stray_quotes: true,
+  ) catch mistake {
     expect mistake.line == 3 and mistake.message.contains("stray quote")
     return true
   }

@@ -2,7 +2,8 @@
 import time
 import ./booking { Cancellation, Changes, Entry }
 import ./earning { Term, Usd }
-import ./policies { Gross, Policy }
+import ./policies { Policy }
+import ./premiums { PremiumReader }
 import ./sheet { Place }
 
 const columns: [Str; 4] = ["policy", "date", "kind", "premium"]
@@ -21,7 +22,8 @@ pub fn read(files: [sheet.File], written: [Policy]) -> Map<Text, Changes> {
 
   if files.is_empty() { return Map() }  // This saves indexing the policies.
   terms_by_id = Map.of(written, policy => (policy.id, policy.term))
-  var by_id = Map<Text, Changes>(), endorsed = List<Endorsed>(), gross = Gross.of(written)
+  var by_id = Map<Text, Changes>(), endorsed = List<Endorsed>()
+  var premium_reader = PremiumReader.after(written.map(policy => policy.premium))
   var cancellation_places = Map<Text, Place>()
   for position, file in files {
     file.parse(
@@ -34,7 +36,7 @@ pub fn read(files: [sheet.File], written: [Policy]) -> Map<Text, Changes> {
         match row.cell("kind") {
           "endorsement" => {
             if row.cell("premium").is_empty() { fail row.mistake("an endorsement needs a premium") }
-            entry = Entry { at, amount: gross.read_premium(row) }
+            entry = Entry { at, amount: premium_reader.read(row) }
             changes.endorsements.push(entry)
             endorsed.push(Endorsed { id, entry, place })
           }
@@ -43,7 +45,11 @@ pub fn read(files: [sheet.File], written: [Policy]) -> Map<Text, Changes> {
               fail row.mistake("the policy \"{id}\" already has a cancellation")
             }
 
-            changes.cancellation = Cancellation { at, refund: read_refund(row, edit gross) }
+            changes.cancellation = Cancellation {
+              at,
+              refund: read_refund(row, edit premium_reader),
+            }
+
             cancellation_places[id] = place
           }
           else => fail row.mistake("the kind isn't \"endorsement\" or \"cancellation\"")
@@ -113,9 +119,9 @@ fn most_negative_places(endorsed: [Endorsed]) -> Map<Text, Place> {
   places
 }
 
-fn read_refund(row: sheet.Row, edit gross: Gross) -> Usd? {
+fn read_refund(row: sheet.Row, edit premium_reader: PremiumReader) -> Usd? {
   if row.cell("premium").is_empty() { return none }
-  refund = gross.read_premium(row)
+  refund = premium_reader.read(row)
   if refund > 0 {
     fail row.mistake("a cancellation's premium is its refund, so it can't be above zero")
   }

@@ -2,6 +2,7 @@
 import time
 import ./curves { Curve }
 import ./earning { Term, Usd }
+import ./premiums { PremiumReader }
 import ./sheet { Place }
 
 pub type Policy {
@@ -18,14 +19,15 @@ const columns: [Str; 6] = ["policy", "line", "start", "months", "premium", "desc
 
 // Returns the policies of all the files as one list, in the order given.
 pub fn read(files: [sheet.File], curves_by_name: Map<Text, Curve>) -> List<Policy> {
-  var policies = List<Policy>(), places_by_id = Map<Text, Place>(), gross = Gross {}
+  var policies = List<Policy>(), places_by_id = Map<Text, Place>()
+  var premium_reader = PremiumReader.after([])
   for at, file in files {
     file.parse(
       text => sheet.each_row(
         text,
         columns,
         row => {
-          policy = read_policy(row, curves_by_name, edit gross)
+          policy = read_policy(row, curves_by_name, edit premium_reader)
           if places_by_id.get(policy.id) is some(first) {
             of_file = if first.file == at { "" } else { " of {files[first.file].name}" }
             fail row.mistake("the policy \"{policy.id}\" is also on line {first.line}{of_file}")
@@ -43,7 +45,11 @@ pub fn read(files: [sheet.File], curves_by_name: Map<Text, Curve>) -> List<Polic
   policies
 }
 
-fn read_policy(row: sheet.Row, curves_by_name: Map<Text, Curve>, edit gross: Gross) -> Policy {
+fn read_policy(
+  row: sheet.Row,
+  curves_by_name: Map<Text, Curve>,
+  edit premium_reader: PremiumReader,
+) -> Policy {
   id = row.filled_cell("policy")
   line = row.filled_cell("line")
   term = read_term(row)
@@ -51,7 +57,7 @@ fn read_policy(row: sheet.Row, curves_by_name: Map<Text, Curve>, edit gross: Gro
     id,
     line,
     term,
-    premium: gross.read_premium(row),
+    premium: premium_reader.read(row),
     description: row.cell("description"),
     own_curve: read_own_curve(row, curves_by_name, term),
   }
@@ -65,27 +71,6 @@ fn read_own_curve(row: sheet.Row, curves_by_name: Map<Text, Curve>, term: Term) 
   }
 
   curve
-}
-
-// The sum of the premiums that were read, with their signs left off. If that fits in a Usd, then so
-// does every total in the report.
-pub type Gross { cents: i128 = 0 }
-
-pub fn Gross.of(written: [Policy]) -> Gross {
-  Gross { cents: written.sum(policy => i128(policy.premium.units).abs()) }
-}
-
-// Reads the row's premium, and adds it to the sum.
-pub fn Gross.read_premium(edit self, row: sheet.Row) -> Usd {
-  cell = row.cell("premium")
-  premium = Usd.read(cell) else fail row.mistake("the premium isn't an amount such as 1200.50")
-  if cell.has('e') or cell.has('E') {
-    fail row.mistake("the premium has an exponent, so a spreadsheet may have rounded it")
-  }
-
-  @cents += i128(premium.units).abs()
-  if @cents > Int.max_value() { fail row.mistake("the premiums are too large to add up") }
-  premium
 }
 
 fn read_term(row: sheet.Row) -> Term {

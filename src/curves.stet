@@ -49,6 +49,11 @@ pub fn read(text: Str) -> Map<Text, Curve> {
   by_name
 }
 
+// Returns the curve that a row of another file names.
+pub fn look_up(name: Str, by_name: Map<Text, Curve>, row: sheet.Row) -> Curve {
+  by_name.get(name) else fail row.mistake("there's no curve called \"{name}\"")
+}
+
 fn read_curve(row: sheet.Row) -> Curve {
   name = row.filled_cell("curve")
   var weights: [BasisPoints; 12] = [0; 12]

@@ -30,11 +30,7 @@ fn weights_in(curve: Curve, term: Term) -> List<Int> {
 pub fn usable_curve(curve: Curve, term: Term) -> Curve {
   claim result == if has_weight(curve, term) { curve } else { curves.uniform() }
 
-  for at in 0..term.months {
-    if curve.weight(term.month(at).month) > 0 { return curve }
-  }
-
-  curves.uniform()
+  if has_no_weight(curve, term) { curves.uniform() } else { curve }
 }
 
 // Returns what each month of the term earns, or none if the curve gives none of them any weight.
@@ -82,6 +78,17 @@ pub fn spread(premium: Usd, curve: Curve, term: Term) -> List<Usd>? {
   if month_weights.sum() == 0 { return none }
   cents = shares.split(i128(premium.units).abs(), month_weights)
   cents.map(share => Usd.units(Int(if premium < 0 { -share } else { share })))
+}
+
+// Returns whether the whole term is out of season.
+pub fn has_no_weight(curve: Curve, term: Term) -> Bool {
+  claim result == not has_weight(curve, term)
+
+  for at in 0..term.months {
+    if curve.weight(term.month(at).month) > 0 { return false }
+  }
+
+  true
 }
 
 // Returns whether the term is nearly out of season, so that a few months would earn all of it.

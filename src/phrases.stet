@@ -81,10 +81,7 @@ fn read_phrase(row: sheet.Row, curves_by_name: Map<Text, Curve>) -> (Text, Phras
 
 fn read_meaning(row: sheet.Row, curves_by_name: Map<Text, Curve>) -> Meaning {
   match row.cell("kind") {
-    "risk" => {
-      name = row.filled_cell("curve")
-      :risk(curves_by_name.get(name) else fail row.mistake("there's no curve called \"{name}\""))
-    }
+    "risk" => :risk(curves.look_up(row.filled_cell("curve"), curves_by_name, row))
     "negating" => {
       if row.cell("curve") is not "" | "uniform" {
         fail row.mistake("a negating phrase can't choose a seasonal curve")

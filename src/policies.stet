@@ -65,8 +65,10 @@ fn read_policy(
 
 fn read_own_curve(row: sheet.Row, curves_by_name: Map<Text, Curve>, term: Term) -> Curve? {
   name = try row.optional_cell("curve")
-  curve = curves_by_name.get(name) else fail row.mistake("there's no curve called \"{name}\"")
-  if earning.usable_curve(curve, term) != curve {
+  curve = curves.look_up(name, curves_by_name, row)
+
+  // Such a curve would give way to the uniform one, and one that's set by hand mustn't.
+  if earning.has_no_weight(curve, term) {
     fail row.mistake("the curve \"{name}\" has no weight in the term")
   }
 

@@ -1,7 +1,7 @@
 // Gives a policy its curve and its earned amounts, and says whether a person should look at it.
 import ./booking { Changes, Ledger }
-import ./changes { are_covered }
 import ./choosing { Choice }
+import ./clashes { premiums_cover_changes }
 import ./curves { Curve }
 import ./disagreeing
 import ./earning
@@ -67,7 +67,7 @@ pub fn assess_all(
   changes_by_id: Map<Text, Changes>,
   phrase_list: PhraseList,
 ) -> List<Assessment> {
-  proved require are_covered(written, changes_by_id)
+  proved require premiums_cover_changes(written, changes_by_id)
   claim result.size == written.size and every at, policy in written { result[at].policy == policy }
   claim every at, policy in written {
     result[at].changes == (changes_by_id.get(policy.id) else Changes {})
@@ -173,7 +173,7 @@ pub proof fn changes_alter_only_amounts(
   other: Map<Text, Changes>,
   phrase_list: PhraseList,
 ) {
-  require are_covered(written, one), are_covered(written, other)
+  require premiums_cover_changes(written, one), premiums_cover_changes(written, other)
   claim if assess_all(written, one, phrase_list) returns these
       and assess_all(written, other, phrase_list) returns those {
     every at in 0..written.size {
@@ -193,7 +193,7 @@ pub proof fn other_policies_alter_nothing(
   changes_by_id: Map<Text, Changes>,
   phrase_list: PhraseList,
 ) {
-  require are_covered(one, changes_by_id), are_covered(other, changes_by_id)
+  require premiums_cover_changes(one, changes_by_id), premiums_cover_changes(other, changes_by_id)
   require at < one.size, at < other.size, one[at] == other[at]
   claim if assess_all(one, changes_by_id, phrase_list) returns these
       and assess_all(other, changes_by_id, phrase_list) returns those {

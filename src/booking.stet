@@ -26,7 +26,7 @@ pub fn Changes.before_refund(self, premium: Usd) -> Usd {
 }
 
 // A return premium is already below zero, so its endorsements have no limit.
-pub fn Changes.endorse_below_zero(self, premium: Usd) -> Bool {
+pub fn Changes.is_endorsed_below_zero(self, premium: Usd) -> Bool {
   claim result == not @endorsements_are_covered(premium)
 
   premium >= 0 and @before_refund(premium) < 0

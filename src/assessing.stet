@@ -8,18 +8,19 @@ import ./earning
 import ./phrases { Mention, Phrase, PhraseList }
 import ./policies { Policy }
 
+// A reason for a person to look at a policy. Each curve is the one that was set or chosen.
 pub type Doubt =
-  | no_weight
-  | little_weight
+  | overridden(Curve)
   | no_match
-  | also_matches(Phrase)
-  | overridden(own_curve: Curve)
+  | no_weight(Curve)
+  | little_weight(Curve)
+  | disagreeing_phrase(Phrase)
 
 pub type Assessment {
   pub readonly policy: Policy,
   pub readonly choice: Choice,
-  pub readonly rival: Phrase?,  // One that disagrees, if the longest match chose the curve.
-  pub readonly curve: Curve,    // The one that was used, which may not be the one chosen.
+  pub readonly disagreeing_phrase: Phrase?,
+  pub readonly curve: Curve,  // The one that was used, which may not be the one chosen.
   pub readonly changes: Changes,
   pub readonly ledger: Ledger,
 }
@@ -51,14 +52,26 @@ pub type Assessment {
     }
 
   // A policy earns by its own curve, unless an override makes it uniform.
-  claim respects_own_curve(@policy, @choice, @rival)
+  claim respects_own_curve(@policy, @choice)
   claim if @choice.reason is :set_by_hand { @policy.own_curve == @curve }
 
-spec fn respects_own_curve(policy: Policy, choice: Choice, rival: Phrase?) -> Bool {
+  // Only a longest match can have a phrase that disagrees. Only that, or a curve that's set by
+  // hand, can be seasonal.
+  claim fits_reason(@choice, @disagreeing_phrase)
+
+spec fn respects_own_curve(policy: Policy, choice: Choice) -> Bool {
   match choice.reason {
-    :set_by_hand => policy.own_curve == choice.curve and rival is none
-    :overrides(_) => choice.curve == curves.uniform() and rival is none
+    :set_by_hand => policy.own_curve == choice.curve
+    :overrides(_) => policy.own_curve != curves.uniform()
     else => policy.own_curve is none
+  }
+}
+
+spec fn fits_reason(choice: Choice, disagreeing_phrase: Phrase?) -> Bool {
+  match choice.reason {
+    :longest_match => true
+    :set_by_hand => disagreeing_phrase is none
+    else => disagreeing_phrase is none and choice.curve == curves.uniform()
   }
 }
 
@@ -80,9 +93,9 @@ pub fn assess_all(
       == choosing.choose_with(policy.own_curve, phrase_list.find_by_clause(policy.description))
   }
 
-  // So is each rival, which only a longest match can have.
+  // So is each phrase that disagrees, which only a longest match can have.
   claim every at, policy in written {
-    result[at].rival
+    result[at].disagreeing_phrase
       == if result[at].choice.reason is :longest_match {
         disagreeing.first_phrase(
           phrase_list.find_by_clause(policy.description),
@@ -96,63 +109,90 @@ pub fn assess_all(
   written.map(policy => {
     found = phrase_list.find_by_clause(policy.description)
     choice = choosing.choose_with(policy.own_curve, found)
-    assess(policy, changes_by_id.get(policy.id) else Changes {}, choice, rival_of(choice, found))
+    changes = changes_by_id.get(policy.id) else Changes {}
+    assess(policy, changes, choice, phrase_disagreeing_with(choice, found))
   })
 }
 
-fn rival_of(choice: Choice, found: [List<Mention>]) -> Phrase? {
+fn phrase_disagreeing_with(choice: Choice, found: [List<Mention>]) -> Phrase? {
   if choice.reason is :longest_match { disagreeing.first_phrase(found, choice.curve) } else { none }
 }
 
-fn assess(policy: Policy, changes: Changes, choice: Choice, rival: Phrase?) -> Assessment {
+fn assess(
+  policy: Policy,
+  changes: Changes,
+  choice: Choice,
+  disagreeing_phrase: Phrase?,
+) -> Assessment {
   proved require changes.endorsements_are_covered(policy.premium)
   proved require changes.refund_is_covered(policy.premium)
-  proved require respects_own_curve(policy, choice, rival)
+  proved require respects_own_curve(policy, choice), fits_reason(choice, disagreeing_phrase)
   claim result.policy == policy and result.changes == changes
-  claim result.choice == choice and result.rival == rival
+  claim result.choice == choice and result.disagreeing_phrase == disagreeing_phrase
 
   curve = earning.usable_curve(choice.curve, policy.term)
   ledger = booking.book(policy.premium, curve, policy.term, changes)
-  Assessment { policy, choice, rival, curve, changes, ledger }
+  Assessment { policy, choice, disagreeing_phrase, curve, changes, ledger }
 }
 
-pub fn Assessment.is_out_of_season(self) -> Bool { @curve != @choice.curve }
-
 // Returns the most serious reason for a person to look at the policy, if there is any.
-pub fn Assessment.doubt(self) -> Doubt? {
-  claim (result is some(:no_weight)) == not earning.has_weight(@choice.curve, @policy.term)
-  claim (result is some(:little_weight))
+fn Assessment.doubt(self) -> Doubt? {
+  claim (result is some(:no_weight(_))) == not earning.has_weight(@choice.curve, @policy.term)
+  claim (result is some(:little_weight(_)))
     == (@policy.own_curve is none and earning.has_little_weight(@choice.curve, @policy.term))
-  claim if result is some(:also_matches(phrase)) { @rival == phrase }
+  claim if result is some(:no_weight(curve) | :little_weight(curve)) { curve == @choice.curve }
+  claim if result is some(:disagreeing_phrase(phrase)) { @disagreeing_phrase == phrase }
   claim if result is some(:no_match) { @choice.reason is :no_match }
   claim if result is some(:overridden(own)) {
     @policy.own_curve == own and @choice.reason is :overrides(_)
   }
 
-  if @choice.reason is :set_by_hand { return none }  // It has been reviewed.
-  if @policy.own_curve is some(own) and own != @curve { return :overridden(own) }
-  if @is_out_of_season() { return :no_weight }
-  if earning.has_little_weight(@choice.curve, @policy.term) { return :little_weight }
-  if @choice.reason is :no_match { return :no_match }
-  :also_matches(try @rival)
+  match @choice.reason {
+    :set_by_hand => none  // A person has already looked at it.
+    :overrides(_) => @policy.own_curve.map(curve => Doubt.overridden(curve))
+    :only_negation => none
+    :no_match => :no_match
+    :longest_match => @doubt_about_longest_match()
+  }
 }
 
+fn Assessment.doubt_about_longest_match(self) -> Doubt? {
+  if earning.has_no_weight(@choice.curve, @policy.term) { return :no_weight(@choice.curve) }
+  if earning.has_little_weight(@choice.curve, @policy.term) { return :little_weight(@choice.curve) }
+  :disagreeing_phrase(try @disagreeing_phrase)
+}
+
+// A policy on the review list, and why it's there.
+pub data Listing { assessment: read Assessment, doubt: Doubt }
+
 // Returns the policies that a person should look at, in the order they were given.
-pub fn for_review(assessments: [Assessment]) -> List<Assessment> {
+pub fn for_review(assessments: [Assessment]) -> List<Listing> {
+  spec listed = result.map(listing => listing.assessment)
+
   // It lists the doubtful ones, once each, and no others.
-  claim result == assessments.filter(assessment => is_doubtful(assessment))
+  claim listed == assessments.filter(assessment => is_doubtful(assessment))
   claim every assessment in assessments {
-    if is_doubtful(assessment) { result.has(assessment) }
+    if is_doubtful(assessment) { listed.has(assessment) }
   }
+
+  claim every listing in result { listing.assessment.doubt() == listing.doubt }
 
   // A curve that's set by hand is never dropped without a word.
   claim every assessment in assessments {
     if assessment.policy.own_curve is some(own) {
-      assessment.curve == own or result.has(assessment)
+      assessment.curve == own or listed.has(assessment)
     }
   }
 
-  assessments.filter(assessment => assessment.doubt() is not none)
+  var listings = List<Listing>()
+  for done, assessment in assessments {
+    invariant listings.map(listing => listing.assessment)
+      == assessments[..done].filter(each => is_doubtful(each))
+
+    if assessment.doubt() is some(doubt) { listings.push(Listing { assessment, doubt }) }
+  }
+
+  listings
 }
 
 spec fn is_doubtful(assessment: Assessment) -> Bool {
@@ -162,7 +202,7 @@ spec fn is_doubtful(assessment: Assessment) -> Bool {
     assessment.choice.reason is :no_match
       or assessment.curve != assessment.choice.curve
       or earning.has_little_weight(assessment.choice.curve, assessment.policy.term)
-      or assessment.rival is not none
+      or assessment.disagreeing_phrase is not none
   }
 }
 
@@ -179,7 +219,7 @@ pub proof fn changes_alter_only_amounts(
     every at in 0..written.size {
       these[at].curve == those[at].curve
         and these[at].choice == those[at].choice
-        and these[at].rival == those[at].rival
+        and these[at].disagreeing_phrase == those[at].disagreeing_phrase
     }
   }
 }

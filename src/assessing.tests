@@ -13,16 +13,17 @@ test "a policy earns by the curve that its description chose" {
 
 test "a policy that's all out of season is uniform, and is listed for review" {
   assessment = assessed("2027-06-01", 2, "Snow plowing")
-  expect assessment.curve.name == "uniform" and assessment.is_out_of_season()
+  expect assessment.curve.name == "uniform" and assessment.choice.curve.name == "snow"
   expect assessment.ledger.earned.map(amount => amount.text()).join(" ") == "44.97 45.03"
-  expect for_review([assessment]).size == 1
+  expect for_review([assessment]).map(listing => listing.doubt)
+    == [Doubt.no_weight(assessment.choice.curve)]
 }
 
 test "a policy that matches nothing is listed for review, and other uniform ones aren't" {
   descriptions: List<Text> = ["Bakery", "Homeowners", "Boat all year", "Not seasonal", ""]
   assessments = descriptions.map(description => assessed("2027-01-01", 12, description))
   expect assessments.all(assessment => assessment.curve.name == "uniform")
-  expect for_review(assessments).map(assessment => assessment.policy.description).join("|")
+  expect for_review(assessments).map(listing => listing.assessment.policy.description).join("|")
     == "Bakery|"
 }
 

@@ -2,8 +2,9 @@
 import csv
 import time
 import unicode
-import ./assessing { Assessment }
-import ./curves
+import ./assessing { Assessment, Doubt, Listing }
+import ./curves { Curve }
+import ./earning
 import ./reserve { Movement }
 import ./totals { Calendar }
 
@@ -89,7 +90,8 @@ fn policy_row(assessment: Assessment) -> List<Text> {
   policy = assessment.policy
   phrase = assessment.choice.phrase?.text else ""
   premium = assessment.ledger.net_premium()
-  [policy.id, policy.line, premium.text(), assessment.curve.name, phrase, reason(assessment)]
+  reason = reason_for_curve(assessment)
+  [policy.id, policy.line, premium.text(), assessment.curve.name, phrase, reason]
 }
 
 fn schedule_table(assessments: [Assessment]) -> Table {
@@ -152,7 +154,7 @@ fn reserve_row(line: Str, movement: Movement) -> List<Text> {
 fn review_table(assessments: [Assessment]) -> Table {
   spec listed = assessing.for_review(assessments)
   claim result.rows.size == listed.size
-    and every at, assessment in listed { result.rows[at].first() == assessment.policy.id }
+    and every at, listing in listed { result.rows[at].first() == listing.assessment.policy.id }
 
   Table {
     columns: [words("policy"), words("reason"), words("description")],
@@ -160,31 +162,37 @@ fn review_table(assessments: [Assessment]) -> Table {
   }
 }
 
-fn review_row(assessment: Assessment) -> List<Text> {
-  on_one_line = unicode.words(assessment.policy.description).join(" ")
-  [assessment.policy.id, review_reason(assessment), on_one_line]
+fn review_row(listing: Listing) -> List<Text> {
+  policy = listing.assessment.policy
+  on_one_line = unicode.words(policy.description).join(" ")
+  [policy.id, reason_for_review(listing.doubt), on_one_line]
 }
 
-fn review_reason(assessment: Assessment) -> Text {
-  doubt = assessment.doubt() else panic("only a doubtful policy is listed")
+fn reason_for_review(doubt: Doubt) -> Text {
   match doubt {
-    :no_weight | :no_match => reason(assessment)
-    :little_weight => "{assessment.choice.curve.name} has little weight in the term"
-    :also_matches(phrase) => "also matches {phrase.text}"
     :overridden(curve) => "{curve.name} is set by hand but overridden"
+    :no_match => no_phrase_matched
+    :no_weight(curve) => no_weight_in_term(curve)
+    :little_weight(curve) => "{curve.name} has little weight in the term"
+    :disagreeing_phrase(phrase) => "also matches {phrase.text}"
   }
 }
 
-fn reason(assessment: Assessment) -> Text {
-  if assessment.is_out_of_season() {
-    return "{assessment.choice.curve.name} has no weight in the term"
+fn reason_for_curve(assessment: Assessment) -> Text {
+  choice = assessment.choice
+  if earning.has_no_weight(choice.curve, assessment.policy.term) {
+    return no_weight_in_term(choice.curve)
   }
 
-  match assessment.choice.reason {
+  match choice.reason {
     :longest_match => "longest match"
     :overrides(seasonal) => "overrides {seasonal.text}"
     :only_negation => "negating phrase alone"
-    :no_match => "no phrase matched"
+    :no_match => no_phrase_matched
     :set_by_hand => "set by hand"
   }
 }
+
+// The policies table and the review table word these two reasons alike.
+const no_phrase_matched = "no phrase matched"
+fn no_weight_in_term(curve: Curve) -> Text { "{curve.name} has no weight in the term" }

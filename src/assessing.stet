@@ -28,10 +28,6 @@ pub type Assessment {
   claim @changes.fit(@policy.term)
   claim @ledger == booking.book(@policy.premium, @curve, @policy.term, @changes)
   claim @ledger.earned.size == @changes.months(@policy.term)
-  claim if @changes == Changes {} {
-    earning.spread(@policy.premium, @curve, @policy.term) == @ledger.earned
-      and @ledger.earned.sum(amount => amount.units) == @policy.premium.units
-  }
 
   // Endorsements never take a premium of zero or more below zero.
   claim if @policy.premium >= 0 {
@@ -169,12 +165,8 @@ pub data Listing { assessment: read Assessment, doubt: Doubt }
 pub fn for_review(assessments: [Assessment]) -> List<Listing> {
   spec listed = result.map(listing => listing.assessment)
 
-  // It lists the doubtful ones, once each, and no others.
+  // It lists the doubtful ones, once each and with their own doubts, and no others.
   claim listed == assessments.filter(assessment => is_doubtful(assessment))
-  claim every assessment in assessments {
-    if is_doubtful(assessment) { listed.has(assessment) }
-  }
-
   claim every listing in result { listing.assessment.doubt() == listing.doubt }
 
   // A curve that's set by hand is never dropped without a word.

@@ -11,7 +11,7 @@ import ./totals { Calendar }
 pub type TableName = policies | schedule | totals | review | reserve
 
 type Kind = words | figures
-data Column { heading: Text, kind: Kind = :words }
+data Column { heading: Text, kind: Kind }
 data Table { columns: List<Column>, rows: List<List<Text>> }
 
 // Returns the report for a person to read.

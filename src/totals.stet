@@ -26,16 +26,14 @@ pub fn add_up(assessments: [Assessment]) -> Totals {
   claim result.by_line.values().sum(calendar => calendar.all_cents()) == written
   claim result.all_lines.all_cents() == written
 
-  var by_line = Map<Text, Calendar>(), all_lines = Calendar.new()
+  var by_line = Map<Text, Calendar>(), all_lines = Calendar {}
   for assessment in assessments {
-    by_line.get_or_insert(assessment.policy.line, Calendar.new()).add_policy(assessment)
+    by_line.get_or_insert(assessment.policy.line, Calendar {}).add_policy(assessment)
     all_lines.add_policy(assessment)
   }
 
   Totals { by_line, all_lines }
 }
-
-fn Calendar.new() -> Calendar { Calendar {} }
 
 fn Calendar.add_policy(edit self, assessment: Assessment) {
   claim every month: time.YearMonth {

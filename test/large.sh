@@ -29,10 +29,27 @@ awk 'BEGIN {
 }' > policies.csv
 written_cents=$((90000 * 100001 + 1 + 123456789))
 
-run() { "$PROGRAM" --curves curves.csv --phrases phrases.csv "$@" policies.csv > out; }
+seasonal() { "$PROGRAM" --curves curves.csv --phrases phrases.csv "$@"; }
+run() { seasonal "$@" policies.csv > out; }
 
 expect() {
-  [ "$2" = "$3" ] || { echo "$1: expected $3, but got $2"; exit 1; }
+  [ "$2" = "$3" ] || { echo "$1: expected $3, but got $2" >&2; exit 1; }
+}
+
+# expect_exit WHAT CODE COMMAND... runs the command, and leaves its message in err.
+expect_exit() {
+  what=$1 wanted=$2 code=0
+  shift 2
+  "$@" 2> err || code=$?
+  expect "exit code for $what" "$code" "$wanted"
+}
+
+# expect_mistake WHAT PLACE COMMAND... expects the command to name a mistake at that file and line.
+expect_mistake() {
+  what=$1 place=$2
+  shift 2
+  expect_exit "$what" 1 "$@"
+  expect "place of $what" "$(cut -d: -f2,3 err)" " $place"
 }
 
 last_column_cents() {
@@ -57,7 +74,7 @@ expect "cents in the totals" "$(last_column_cents)" "$written_cents"
 
 # Every other policy is set to boat by hand, which the negated third of them can't be.
 awk 'NR == 1 { print $0 ",curve"; next } { print $0 (NR % 2 ? ",boat" : ",") }' policies.csv > reviewed.csv
-reviewed() { "$PROGRAM" --curves curves.csv --phrases phrases.csv "$@" reviewed.csv > out; }
+reviewed() { seasonal "$@" reviewed.csv > out; }
 
 reviewed --csv policies
 expect "policies set by hand" "$(grep -c ',boat,,set by hand' out)" 30001
@@ -114,25 +131,18 @@ awk 'BEGIN {
   print "policy,date,kind,premium"
   for (i = 89998; i >= 0; i -= 2) printf "P%d,2027-%02d-20,cancellation,-1010.01\n", i, i % 12 + 1
 }' > slips.csv
-code=0
-close --changes slips.csv 2> err || code=$?
-expect "refunds that are too large" "$code $(cut -d: -f2,3 err)" "1  slips.csv: line 2"
+expect_mistake "refunds that are too large" "slips.csv: line 2" close --changes slips.csv
 
 # Likewise if each of them is endorsed to a cent below zero.
 sed 's/cancellation,-1010.01/endorsement,-1010.01/' slips.csv > lowered.csv
-code=0
-close --changes lowered.csv 2> err || code=$?
-expect "endorsements below zero" "$code $(cut -d: -f2,3 err)" "1  lowered.csv: line 2"
+expect_mistake "endorsements below zero" "lowered.csv: line 2" close --changes lowered.csv
 
 # Two stray quotes put nearly all the policies in one cell.
 sed -e '3s/,Class/,"Class/' -e '$s/$/"/' policies.csv > stray.csv
-code=0
-"$PROGRAM" --curves curves.csv --phrases phrases.csv stray.csv 2> err || code=$?
-expect "a stray quote" "$code $(cut -d: -f2,3 err) $(grep -c 'stray quote' err)" "1  stray.csv: line 3 1"
+expect_mistake "a stray quote" "stray.csv: line 3" seasonal stray.csv
+expect "messages about a stray quote" "$(grep -c 'stray quote' err)" 1
 
 # A report that couldn't be written mustn't look like a success.
 if [ -w /dev/full ]; then
-  code=0
-  "$PROGRAM" --curves curves.csv --phrases phrases.csv policies.csv > /dev/full 2> err || code=$?
-  expect "exit code on a full disk" "$code" 3
+  expect_exit "a full disk" 3 seasonal policies.csv > /dev/full
 fi

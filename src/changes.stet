@@ -21,13 +21,13 @@ pub fn read(files: [sheet.File], written: [Policy]) -> Map<Text, Changes> {
 
   if files.is_empty() { return Map() }  // This saves indexing the policies.
   var reader = Reader.new(written)
-  for position, file in files {
+  for at, file in files {
     file.parse(text => {
-      sheet.each_row(text, columns, row => reader.add(row, position), guess_stray_quotes: true)
+      sheet.each_row(text, columns, row => reader.add(row, at), guess_stray_quotes: true)
     })
   }
 
-  if clashes.first(written, reader.changes_by_id, reader.places_by_id) is some(clash) {
+  if clashes.first(written, reader.changes_by_id, reader.places) is some(clash) {
     fail clash.place.mistake(files, clash.message())
   }
 
@@ -36,26 +36,32 @@ pub fn read(files: [sheet.File], written: [Policy]) -> Map<Text, Changes> {
 
 // Collects each policy's changes, and refuses a row for what's known by the time that it's read.
 type Reader {
-  terms_by_id: Map<Text, Term>,
+  written: [Policy],
+  positions_by_id: Map<Text, Int>,
   premium_reader: PremiumReader,
   changes_by_id: Map<Text, Changes> = Map(),
-  places_by_id: Map<Text, Places> = Map(),
+  places: List<Places>,  // In the order of the policies.
 }
 
 fn Reader.new(written: [Policy]) -> Reader {
+  var positions_by_id = Map<Text, Int>()
+  for position, policy in written { positions_by_id[policy.id] = position }
+
   Reader {
-    terms_by_id: Map.of(written, policy => (policy.id, policy.term)),
+    written,
+    positions_by_id,
     premium_reader: PremiumReader.after(written.map(policy => policy.premium)),
+    places: List.filled(written.size, Places {}),
   }
 }
 
 fn Reader.add(edit self, row: sheet.Row, file: Int) {
   id = row.filled_cell("policy")
-  term = @terms_by_id.get(id) else fail row.mistake("there's no policy \"{id}\"")
-  at = read_month(row, term)
+  position = @positions_by_id.get(id) else fail row.mistake("there's no policy \"{id}\"")
+  at = read_month(row, @written[position].term)
   place = Place { file, line: row.line }
   edit changes = @changes_by_id.get_or_insert(id, Changes {})
-  edit places = @places_by_id.get_or_insert(id, Places {})
+  edit places = @places[position]
   match row.cell("kind") {
     "endorsement" => {
       if row.cell("premium").is_empty() { fail row.mistake("an endorsement needs a premium") }

@@ -23,18 +23,19 @@ pub fn Clash.message(self) -> Text {
 }
 
 // Returns the clash to name. Of several of one kind, that's the one whose row was read first.
-pub fn first(
-  written: [Policy],
-  changes_by_id: Map<Text, Changes>,
-  places_by_id: Map<Text, Places>,
-) -> Clash? {
+// `places` is in the order of the policies.
+pub fn first(written: [Policy], changes_by_id: Map<Text, Changes>, places: [Places]) -> Clash? {
   claim if result is none { premiums_cover_changes(written, changes_by_id) }
 
-  written
-    .filter_map(policy => {
-      first_in_policy(policy.premium, try changes_by_id.get(policy.id), places_by_id[policy.id])
-    })
-    .min_by(clash => (Int(clash.kind), clash.place))
+  var found = List<Clash>()
+  for position, policy in written {
+    changes = changes_by_id.get(policy.id) else continue
+    if first_in_policy(policy.premium, changes, places[position]) is some(clash) {
+      found.push(clash)
+    }
+  }
+
+  found.min_by(clash => (Int(clash.kind), clash.place))
 }
 
 fn first_in_policy(premium: Usd, changes: Changes, places: Places) -> Clash? {
